@@ -67,6 +67,26 @@ pub fn Groups.remove(edit self, key: K) -> ignorable Bool {
   true
 }
 
+// Puts a key in a group of its own. Returns false if it was already alone.
+pub fn Groups.split_off(edit self, key: K) -> ignorable Bool fails UnknownKey {
+  member = @node(key)
+  root = @partition.forest.find(member)
+  if @partition.forest.member_count(root) == 1 { return false }
+  _ = @isolate(key, member, root)
+  true
+}
+
+// Moves one key into the group of another. Returns false if they were already together.
+pub fn Groups.move(edit self, key: K, to: K) -> ignorable Bool fails UnknownKey {
+  (member, host) = (@node(key), @node(to))
+  source = @partition.find_and_tidy(member)
+  target = @partition.find_and_tidy(host)
+  if source == target { return false }
+  alone = @isolate(key, member, source)
+  _ = @partition.merge(target, alone)
+  true
+}
+
 pub fn Group.size(self) -> Size { @groups.partition.forest.member_count(@root) }
 
 // Returns the member that was added to the collection first.
@@ -91,3 +111,12 @@ fn Groups.node(self, key: K) -> Node fails UnknownKey {
 }
 
 fn Groups.find(self, key: K) -> Node? { @partition.forest.find(try @directory.nodes.get(key)) }
+
+// Takes a key out of its group, and returns the new node where it's alone. It keeps its age.
+fn Groups.isolate(edit self, key: K, member: Node, root: Node) -> Node {
+  birth = @partition.rosters.birth(member)
+  @partition.remove(member, root)
+  alone = @partition.add(birth)
+  @directory.put(key, alone)
+  alone
+}
