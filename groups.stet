@@ -4,6 +4,7 @@ pub module
 
 import ./src/directory { Directory }
 import ./src/forest { Node }
+import ./src/handles { Handles }
 import ./src/partition { Partition }
 import ./src/rosters { Birth }
 
@@ -11,11 +12,16 @@ import ./src/rosters { Birth }
 pub type Groups<K: Key + Copy + Owned> {
   directory: Directory<K>,
   partition: Partition,
+  handles: Handles,
   next_birth: Birth,
 }
 
 // A look at one group. It borrows the collection, so it's for reading now and not for keeping.
 pub type Group<K: Key + Copy + Owned> { groups: read Groups<K>, root: Node }
+
+// A lasting name for a group, which can be copied, compared and used as a Map's key. Nothing ties
+// it to one collection, so use it only with the one that it came from.
+pub type Handle = handles.Handle
 
 // A call named a key that was never added, or has been removed.
 pub data UnknownKey {}
@@ -25,7 +31,12 @@ UnknownKey is Shown {
 }
 
 pub fn Groups.new() -> Groups<K> {
-  Groups { directory: Directory.new(), partition: Partition.new(), next_birth: 0 }
+  Groups {
+    directory: Directory.new(),
+    partition: Partition.new(),
+    handles: Handles.new(),
+    next_birth: 0,
+  }
 }
 
 pub fn Groups.key_count(self) -> Size { @directory.nodes.size }
@@ -55,14 +66,14 @@ pub fn Groups.merge(edit self, a: K, b: K) -> ignorable Bool fails UnknownKey {
   keeper = @partition.find_and_tidy(node_a)
   absorbed = @partition.find_and_tidy(node_b)
   if keeper == absorbed { return false }
-  _ = @partition.merge(keeper, absorbed)
+  @join(keeper, absorbed)
   true
 }
 
 // Deletes a key, and leaves the rest of its group together. Returns false if it wasn't there.
 pub fn Groups.remove(edit self, key: K) -> ignorable Bool {
   member = @directory.nodes.get(key) else return false
-  @partition.remove(member, @partition.forest.find(member))
+  @leave(member, @partition.forest.find(member))
   @directory.remove(key)
   true
 }
@@ -83,8 +94,26 @@ pub fn Groups.move(edit self, key: K, to: K) -> ignorable Bool fails UnknownKey 
   target = @partition.find_and_tidy(host)
   if source == target { return false }
   alone = @isolate(key, member, source)
-  _ = @partition.merge(target, alone)
+  @join(target, alone)
   true
+}
+
+// Returns the current handle of a key's group. It stays the same until that group is absorbed or
+// loses its last member. A group only gets a handle when it's first asked for one.
+pub fn Groups.handle_of(edit self, key: K) -> Handle fails UnknownKey {
+  root = @partition.find_and_tidy(@node(key))
+  @handles.current_or_issue(root)
+}
+
+// Returns a handle's group, or the one that absorbed it. It's none once that group has ended.
+pub fn Groups.group(self, handle: Handle) -> Group<K>? {
+  Group { groups: self, root: try @handles.root(handle) }
+}
+
+// Returns the current handle of the group that a handle leads to. Two handles lead to the same
+// group exactly when they have the same current one.
+pub fn Groups.current_handle(self, handle: Handle) -> Handle? {
+  @handles.current(try @handles.root(handle))
 }
 
 pub fn Group.size(self) -> Size { @groups.partition.forest.member_count(@root) }
@@ -112,10 +141,20 @@ fn Groups.node(self, key: K) -> Node fails UnknownKey {
 
 fn Groups.find(self, key: K) -> Node? { @partition.forest.find(try @directory.nodes.get(key)) }
 
+fn Groups.join(edit self, keeper: Node, absorbed: Node) {
+  root = @partition.merge(keeper, absorbed)
+  @handles.merge(keeper, absorbed, root)
+}
+
+fn Groups.leave(edit self, member: Node, root: Node) {
+  @partition.remove(member, root)
+  if @partition.forest.member_count(root) == 0 { @handles.end_group(root) }
+}
+
 // Takes a key out of its group, and returns the new node where it's alone. It keeps its age.
 fn Groups.isolate(edit self, key: K, member: Node, root: Node) -> Node {
   birth = @partition.rosters.birth(member)
-  @partition.remove(member, root)
+  @leave(member, root)
   alone = @partition.add(birth)
   @directory.put(key, alone)
   alone

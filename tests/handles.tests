@@ -1,0 +1,62 @@
+import groups { Handle, UnknownKey }
+import ./helpers { groups_of }
+
+test "a group's members share a handle, which can be a Map's key" {
+  var people = groups_of("ann bo, cy"), labels = Map<Handle, Text>()
+  labels[people.handle_of("ann")] = "pair"
+  expect labels.get(people.handle_of("bo")) == "pair"
+  expect labels.get(people.handle_of("cy")) is none
+  expect people.handle_of("zed") fails UnknownKey {}
+}
+
+test "a handle stays with its group when all the first members have left" {
+  var people = groups_of("ann bo cy, di, ed")
+  handle = people.handle_of("ann")
+  people.move("di", to: "ann")
+  people.split_off("ann")
+  people.move("bo", to: "ed")
+  people.remove("cy")
+  expect people.handle_of("di") == handle and (try people.group(handle)).members() == ["di"]
+}
+
+test "old handles lead to the group that absorbed them, however small it was" {
+  var people = groups_of("ann bo cy, di ed, flo")
+  handles = [people.handle_of("ann"), people.handle_of("di"), people.handle_of("flo")]
+  people.merge("di", "ann")
+  people.merge("flo", "di")
+  expect people.handle_of("ann") == handles[2]
+  for handle in handles {
+    expect people.current_handle(handle) == handles[2] and people.group(handle)?.size() == 6
+  }
+}
+
+test "a group with no handle inherits that of a group that it absorbs" {
+  var people = groups_of("ann, bo")
+  handle = people.handle_of("bo")
+  people.merge("ann", "bo")
+  expect people.handle_of("ann") == handle
+}
+
+test "the handles of an emptied group don't lead to one that reuses its nodes" {
+  var people = groups_of("ann, bo")
+  handles = [people.handle_of("ann"), people.handle_of("bo")]
+  people.merge("ann", "bo")
+  for name in ["ann", "bo"] { people.remove(name) }
+  for name in ["ann", "bo"] {
+    people.add(name)
+    expect not handles.has(people.handle_of(name))
+  }
+
+  for handle in handles {
+    expect people.group(handle) is none and people.current_handle(handle) is none
+  }
+}
+
+test "a lone key keeps its group if it's split off, and ends it if it moves" {
+  var people = groups_of("ann, bo")
+  handle = people.handle_of("ann")
+  people.split_off("ann")
+  expect people.handle_of("ann") == handle
+  people.move("ann", to: "bo")
+  expect people.group(handle) is none
+}
