@@ -116,6 +116,13 @@ pub fn Groups.current_handle(self, handle: Handle) -> Handle? {
   @handles.current(try @handles.root(handle))
 }
 
+// Frees the record of an old handle, which then leads nowhere. Returns false, and changes nothing,
+// if the handle is current or already leads nowhere.
+pub fn Groups.forget_handle(edit self, handle: Handle) -> ignorable Bool { @handles.forget(handle) }
+
+// Forgets all the old handles, and keeps the current ones.
+pub fn Groups.forget_old_handles(edit self) { @handles.forget_old() }
+
 pub fn Group.size(self) -> Size { @groups.partition.forest.member_count(@root) }
 
 // Returns the member that was added to the collection first.

@@ -20,6 +20,8 @@ pub type Handles {
   by_handle: Map<Handle, LineageId> = Map(),
   by_root: Map<Node, LineageId> = Map(),
   issued: Int = 0,
+  // How many handles have been dropped since the tables were last shrunk.
+  dropped: Int = 0,
 }
 
 pub fn Handles.new() -> Handles { Handles {} }
@@ -61,8 +63,31 @@ pub fn Handles.merge(edit self, keeper: Node, absorbed: Node, root: Node) {
 // Records that a group has lost its last member.
 pub fn Handles.end_group(edit self, root: Node) {
   id = @by_root.swap_remove(root) else return
-  for handle in @lineages[id].handles { @by_handle.swap_remove(handle) }
-  @lineages.swap_remove(id)
+  ended = @take_lineage(id)
+  for handle in ended.handles { @by_handle.swap_remove(handle) }
+  @note_dropped(ended.handles.size)
+}
+
+// Drops a handle unless it's current, and returns whether it did.
+pub fn Handles.forget(edit self, handle: Handle) -> Bool {
+  id = @by_handle.get(handle) else return false
+  if @lineages[id].current == handle { return false }
+  @lineages[id].handles.swap_remove(handle)
+  @by_handle.swap_remove(handle)
+  @note_dropped(1)
+  true
+}
+
+// Drops every handle that isn't current.
+pub fn Handles.forget_old(edit self) {
+  count = @by_handle.size
+  @by_handle.retain((handle, id) => @lineages[id].current == handle)
+  for at in 0..@lineages.size {
+    edit lineage = @lineages.value_at(at)
+    lineage.handles = Set.of([lineage.current])
+  }
+
+  @note_dropped(count - @by_handle.size)
 }
 
 // The smaller lineage moves into the larger, which costs amortized logarithmic time for each
@@ -72,8 +97,24 @@ fn Handles.join_lineages(edit self, keeper: LineageId, absorbed: LineageId) -> L
   is_keeper_larger = @lineages[keeper].handles.size >= @lineages[absorbed].handles.size
   (larger, smaller) = if is_keeper_larger { (keeper, absorbed) } else { (absorbed, keeper) }
   @lineages[larger].current = @lineages[keeper].current
-  moved = @lineages.swap_remove(smaller) else panic("a root's lineage is stored")
+  moved = @take_lineage(smaller)
   for handle in moved.handles { @by_handle[handle] = larger }
   @lineages[larger].handles.add_all(moved.handles)
   larger
+}
+
+fn Handles.take_lineage(edit self, id: LineageId) -> Lineage {
+  @lineages.swap_remove(id) else panic("a root's lineage is stored")
+}
+
+// A table keeps the room of what's removed from it. Shrinking them all takes time for each handle
+// that's left, so it waits until more than that many have been dropped.
+fn Handles.note_dropped(edit self, count: Int) {
+  @dropped += count
+  if @dropped <= @by_handle.size { return }
+  @dropped = 0
+  @by_handle.shrink_to_fit()
+  @by_root.shrink_to_fit()
+  @lineages.shrink_to_fit()
+  for at in 0..@lineages.size { @lineages.value_at(at).handles.shrink_to_fit() }
 }

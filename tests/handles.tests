@@ -60,3 +60,26 @@ test "a lone key keeps its group if it's split off, and ends it if it moves" {
   people.move("ann", to: "bo")
   expect people.group(handle) is none
 }
+
+test "forgetting one old handle leaves the ones before and after it" {
+  var people = groups_of("ann, bo, cy")
+  [first, second, third] = [people.handle_of("ann"), people.handle_of("bo"), people.handle_of("cy")]
+  people.merge("bo", "ann")
+  people.merge("cy", "bo")
+  expect people.forget_handle(second) and not people.forget_handle(second)
+  expect not people.forget_handle(third)
+  expect people.group(second) is none and people.current_handle(first) == third
+}
+
+test "forgetting all the old handles keeps the current ones" {
+  var people = groups_of("ann, bo, cy")
+  [kept, absorbed, apart] = [
+    people.handle_of("ann"),
+    people.handle_of("bo"),
+    people.handle_of("cy"),
+  ]
+  people.merge("ann", "bo")
+  people.forget_old_handles()
+  expect people.group(absorbed) is none
+  expect people.group(kept)?.size() == 2 and people.group(apart)?.size() == 1
+}
