@@ -8,6 +8,13 @@ import ./src/handles { Handles }
 import ./src/partition { Partition }
 import ./src/rosters { Birth }
 
+// Storage is compacted when it has room for more nodes than this for each key. At most two for each
+// key are in use, so a compaction frees at least half, and the removals before it pay for it.
+const max_nodes_per_key = 4
+
+// Extra room, so that a tiny collection isn't compacted again and again.
+const spare_nodes = 8
+
 // A collection of keys, each of which is in exactly one group.
 pub type Groups<K: Key + Copy + Owned> {
   directory: Directory<K>,
@@ -40,6 +47,10 @@ pub fn Groups.new() -> Groups<K> {
 }
 
 pub fn Groups.key_count(self) -> Size { @directory.nodes.size }
+
+// How many nodes the collection stores, whether they're occupied, vacant or free. It's for
+// monitoring.
+pub fn Groups.stored_nodes(self) -> Size { @partition.forest.capacity() }
 
 pub fn Groups.has(self, key: K) -> Bool { @directory.nodes.has(key) }
 
@@ -75,6 +86,7 @@ pub fn Groups.remove(edit self, key: K) -> ignorable Bool {
   member = @directory.nodes.get(key) else return false
   @leave(member, @partition.forest.find(member))
   @directory.remove(key)
+  @compact_if_sparse()
   true
 }
 
@@ -165,4 +177,12 @@ fn Groups.isolate(edit self, key: K, member: Node, root: Node) -> Node {
   alone = @partition.add(birth)
   @directory.put(key, alone)
   alone
+}
+
+fn Groups.compact_if_sparse(edit self) {
+  if @stored_nodes() <= max_nodes_per_key * @key_count() + spare_nodes { return }
+  (compact, new_roots) = @partition.compacted(@directory.nodes.values())
+  @partition = compact
+  @directory.renumber()
+  @handles.renumber(new_roots)
 }

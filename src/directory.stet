@@ -23,3 +23,10 @@ pub fn Directory.remove(edit self, key: K) {
   gap = @positions[node]
   if gap < @nodes.size { @positions[@nodes.value_at(gap)] = gap }
 }
+
+// Gives each key the node whose number is its position in `nodes`, and frees the spare room.
+pub fn Directory.renumber(edit self) {
+  @positions = List.filled_by(@nodes.size, position => u32(position))
+  for position in 0..@nodes.size { @nodes.value_at(position) = u32(position) }
+  @nodes.shrink_to_fit()
+}

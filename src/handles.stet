@@ -68,6 +68,16 @@ pub fn Handles.end_group(edit self, root: Node) {
   @note_dropped(ended.handles.size)
 }
 
+// Records that every group has a new root, which is listed at its old one.
+pub fn Handles.renumber(edit self, new_roots: [Node?]) {
+  @by_root.clear()
+  for at in 0..@lineages.size {
+    root = new_roots[@lineages.value_at(at).root] else panic("a handle's group has members")
+    @lineages.value_at(at).root = root
+    @by_root[root] = @lineages.key_at(at)
+  }
+}
+
 // Drops a handle unless it's current, and returns whether it did.
 pub fn Handles.forget(edit self, handle: Handle) -> Bool {
   id = @by_handle.get(handle) else return false

@@ -30,3 +30,16 @@ pub fn Partition.remove(edit self, member: Node, root: Node) {
   @rosters.remove(member, root)
   if @forest.needs_rebuild(root) { @forest.rebuild(root, @rosters.members(root)) }
 }
+
+// Given all the members, returns the same groups with no vacant or free nodes. A member's new node
+// is its position in `members`. The list has each group's new root at its old one.
+pub fn Partition.compacted(self, members: [Node]) -> (Partition, List<Node?>) {
+  var compact = Partition.new(), new_roots = List<Node?>.filled(@forest.capacity(), none)
+  for member in members {
+    root = @forest.find(member)
+    node = compact.add(@rosters.birth(member))
+    new_roots[root] = if new_roots[root] is some(group) { compact.merge(group, node) } else { node }
+  }
+
+  (compact, new_roots)
+}
