@@ -1,0 +1,70 @@
+// Times each kind of call on a large collection. The argument is the number of keys.
+import groups { Groups }
+import random
+
+fn timed<E>(name: Str, calls: Int, call: fn(Int) fails E) fails E {
+  start = Clock.monotonic()
+  for at in 0..calls { call(at) }
+  nanoseconds = (Clock.monotonic() - start).micros() * 1000 / calls
+  Console.print("{name.pad_end(36)}{nanoseconds.with_commas().pad_start(14)} ns")
+}
+
+fn time_random_calls(count: Int) {
+  var numbers = Groups<Int>.new(), rng = random.new(1), together = 0
+  timed("add", count, key => { numbers.add(key) })
+  timed("merge", count, _ => { numbers.merge(rng.below(count), rng.below(count)) })
+  timed("are_together", count, _ => {
+    together += Int(numbers.are_together(rng.below(count), rng.below(count)))
+  })
+
+  timed("move", count, _ => { numbers.move(rng.below(count), rng.below(count)) })
+  timed("split_off", count, _ => { numbers.split_off(rng.below(count)) })
+
+  var keys = List.filled_by(count, key => key)
+  rng.shuffle(edit keys)
+  timed("remove", count, at => { numbers.remove(keys[at]) })
+  Console.print("{together} pairs were together, and {numbers.stored_nodes()} nodes are left")
+}
+
+// Every key has a handle, the tree is as tall as it can be, and it's emptied from the root down.
+fn time_one_large_group(count: Int) {
+  var numbers = Groups<Int>.new(), listed = 0
+  timed("add and handle_of", count, key => {
+    numbers.add(key)
+    _ = numbers.handle_of(key)
+  })
+
+  var first = 0, half = 1
+  timed("merge equal groups with handles", count - 1, _ => {
+    numbers.merge(first, first + half)
+    first += 2 * half
+    if first + half >= count { (first, half) = (0, 2 * half) }
+  })
+
+  handle = numbers.handle_of(0)
+  timed("members, of all the keys", 1, _ => {
+    listed = (numbers.group(handle) else panic("no key has left")).members().size
+  })
+
+  timed("remove the oldest", count, _ => {
+    oldest = numbers.group(handle)?.oldest() else panic("some keys are left")
+    numbers.remove(oldest)
+  })
+
+  Console.print("{listed} keys were listed, and {numbers.stored_nodes()} nodes are left")
+}
+
+fn main() -> u8 {
+  count = match Env.args() {
+    [] => 1_000_000
+    [word] if word.to_int() is some(number) and number >= 2 => number
+    else => {
+      Log.line("usage: bench [KEYS], with at least 2 keys")
+      return 2
+    }
+  }
+
+  time_random_calls(count)
+  time_one_large_group(count)
+  0
+}
