@@ -3,6 +3,8 @@
 // A member that leaves can't take its node along while other nodes reach the root through it. That
 // node stays as a vacant one, and is freed as soon as its last child has gone.
 
+part proofs/forest
+
 // A node's position in the forest.
 pub type Node = u32
 
@@ -13,14 +15,49 @@ type Slot {
   // tall tree small.
   rank: u8 = 0,
   is_occupied: Bool = false,
-  // These count the whole tree, and are only kept up at a root.
+  // These count the whole tree, and are 0 except at a root.
   members: u32 = 0,
   vacant: u32 = 0,
 }
 
-pub type Forest { slots: List<Slot>, free: List<Node> }
+// What a node is used for, with the root of its tree.
+type Role = free | member(Node) | vacant(Node)
 
-pub fn Forest.new() -> Forest { Forest { slots: [], free: [] } }
+pub type Forest { slots: List<Slot>, free: List<Node>, roles: ProofOnly<List<Role>> }
+
+// The root of a member's tree, or none if the node isn't a member.
+pub spec fn Forest.home(self, node: Int) -> Node? {
+  if 0 <= node < @roles.size and @roles[node] is :member(root) { root } else { none }
+}
+
+pub spec fn Forest.members_in(self, root: Node) -> Int { @roles.count_of(:member(root)) }
+
+pub spec fn Forest.vacant_in(self, root: Node) -> Int { @roles.count_of(:vacant(root)) }
+
+// No tree has more vacant nodes than members.
+pub spec fn Forest.is_lean(self) -> Bool {
+  every root: Node { @vacant_in(root) <= @members_in(root) }
+}
+
+// What becomes of a root when the trees at `a` and `b` are merged into the one at `root`.
+pub spec fn merged(home: Node?, a: Node, b: Node, root: Node) -> Node? {
+  if home == a or home == b { root } else { home }
+}
+
+// The trees have the same members as before, and no more vacant nodes.
+pub spec fn Forest.is_tidied_from(self, before: Forest) -> Bool {
+  @slots.size == before.slots.size
+    and (every node: Node { @home(node) == before.home(node) })
+    and (every root: Node { @members_in(root) == before.members_in(root) })
+    and every root: Node { @vacant_in(root) <= before.vacant_in(root) }
+}
+
+pub fn Forest.new() -> Forest {
+  claim result.is_valid() and result.capacity() == 0
+  claim every node: Node { result.home(node) is none and result.vacant_in(node) == 0 }
+
+  Forest { slots: [], free: [], roles: proof_only([]) }
+}
 
 // How many nodes there's storage for, including the free ones.
 pub fn Forest.capacity(self) -> Size { @slots.size }
@@ -33,13 +70,24 @@ pub fn Forest.needs_rebuild(self, root: Node) -> Bool { @vacant_count(root) > @m
 
 // Returns the root of a node's tree.
 pub fn Forest.find(self, node: Node) -> Node {
+  proved require @is_sound() and @home(node) is not none
+  claim @home(node) == result
+
   var at = node
-  while @slots[at].parent is some(parent) { at = parent }
+  while @slots[at].parent is some(parent) {
+    invariant at < @slots.size and tree_of(@roles[at]) == @home(node)
+
+    at = parent
+  }
+
   at
 }
 
 // Returns the root of a member's tree, and shortens the way there for next time.
 pub fn Forest.find_and_tidy(edit self, member: Node) -> Node {
+  proved require @is_valid() and @home(member) is not none
+  claim @is_valid() and @is_tidied_from(old self) and @home(member) == result
+
   root = @find(member)
   @tidy_path(member, root)
   root
@@ -47,46 +95,104 @@ pub fn Forest.find_and_tidy(edit self, member: Node) -> Node {
 
 // Adds a member in a tree of its own.
 pub fn Forest.add(edit self) -> Node {
+  proved require @is_valid()
+  claim @is_valid()
+  claim (old self).home(result) is none and @home(result) == result
+  claim every node: Node { (old self).home(node) != result }
+  claim every node: Node { node == result or @home(node) == (old self).home(node) }
+  claim every root: Node { @members_in(root) >= (old self).members_in(root) }
+  claim every root: Node { @vacant_in(root) == (old self).vacant_in(root) }
+  claim result <= (old self).capacity() and @capacity() == max((old self).capacity(), result + 1)
+
   slot = Slot { is_occupied: true, members: 1 }
   if @free.pop() is some(node) {
     @slots[node] = slot
+    @roles = proof_only(@roles.with_item_at(node, :member(node)))
     return node
   }
 
   node = u32.of(@slots.size) else panic("a forest has at most 2^32 nodes")
   @slots.push(slot)
+  @roles = proof_only(@roles + [Role.member(node)])
   node
 }
 
 // Joins two trees, and returns whichever of their roots is still one.
 pub fn Forest.merge(edit self, a: Node, b: Node) -> Node {
+  proved require @is_valid() and a != b and @members_in(a) > 0 and @members_in(b) > 0
+  claim @is_valid() and @capacity() == (old self).capacity()
+  claim result == a or result == b
+  claim every node: Node { @home(node) == merged((old self).home(node), a, b, result) }
+  claim if (old self).is_lean() { @is_lean() }
+
   (root, child) = if @slots[a].rank >= @slots[b].rank { (a, b) } else { (b, a) }
   if @slots[root].rank == @slots[child].rank { @slots[root].rank += 1 }
   @slots[child].parent = root
   @slots[root].children += 1
-  @slots[root].members += @slots[child].members
-  @slots[root].vacant += @slots[child].vacant
+  @slots[root].members += replace(edit @slots[child].members, 0)
+  @slots[root].vacant += replace(edit @slots[child].vacant, 0)
+  proof rerooting_adds_counts(@roles, child, root)
+  @roles = proof_only(rerooted(@roles, child, root))
   root
 }
 
 // Takes a member out of its tree. The tree keeps its root for as long as it has any members.
 pub fn Forest.vacate(edit self, member: Node, root: Node) {
+  proved require @is_valid() and @home(member) == root
+  claim @is_valid() and @capacity() == (old self).capacity()
+  claim @home(member) is none
+  claim every node: Node { node == member or @home(node) == (old self).home(node) }
+  claim every other: Node {
+    other == root or @members_in(other) == (old self).members_in(other)
+  }
+
+  claim every other: Node {
+    other == root or @vacant_in(other) <= (old self).vacant_in(other)
+  }
+
   @slots[member].is_occupied = false
   @slots[root].members -= 1
   @slots[root].vacant += 1
+  @roles = proof_only(@roles.with_item_at(member, :vacant(root)))
   @tidy_path(member, root)
 }
 
 // Hangs all of a tree's members from its root, which frees every vacant node below the root.
 pub fn Forest.rebuild(edit self, root: Node, members: [Node]) {
-  for member in members { @tidy_path(member, root) }
+  proved require @is_valid() and every node: Node { members.has(node) == (@home(node) == root) }
+  claim @is_valid() and @is_tidied_from(old self)
+  claim @vacant_in(root) <= 1
+
+  for at, member in members {
+    invariant @is_valid() and @is_tidied_from(old self)
+    invariant every i in 0..at { @is_near_root(members[i], root) }
+
+    @tidy_path(member, root)
+  }
+
+  proof flat_tree_has_one_vacancy(self, root)
 }
 
 // Walks up to the root. It frees each node that's no longer needed, and hangs the rest from the
 // root.
 fn Forest.tidy_path(edit self, start: Node, root: Node) {
+  proved require @is_sound() and @is_tidy_except(start, root)
+  proved require start < @slots.size and tree_of(@roles[start]) == root
+  claim @is_valid() and @is_tidied_from(old self)
+  claim @is_near_root(start, root)
+  claim every node: Node {
+    if (old self).is_near_root(node, root) { @is_near_root(node, root) }
+  }
+
   var at = start
   while @slots[at].parent is some(parent) {
+    invariant @is_sound() and @is_tidy_except(at, root) and @is_tidied_from(old self)
+    invariant at < @slots.size and tree_of(@roles[at]) == root
+    invariant at == start or @is_near_root(start, root)
+    invariant every node: Node {
+      if (old self).is_near_root(node, root) { @is_near_root(node, root) }
+    }
+
     if @is_vacant_leaf(at) { @release(at, root) } else if parent != root { @lift(at, parent, root) }
 
     at = parent
@@ -100,14 +206,42 @@ fn Forest.is_vacant_leaf(self, node: Node) -> Bool {
 }
 
 fn Forest.lift(edit self, node: Node, parent: Node, root: Node) {
+  proved require @is_sound() and @is_tidy_except(node, root) and node < @slots.size
+  proved require @slots[node].parent == parent
+    and tree_of(@roles[node]) == root
+    and not @is_vacant_leaf(node)
+  claim @is_sound() and @is_tidy_except(parent, root) and @is_tidied_from(old self)
+  claim @roles == old @roles
+  claim @is_near_root(node, root)
+  claim every other: Node {
+    if (old self).is_near_root(other, root) { @is_near_root(other, root) }
+  }
+
+  proof root_is_above(self, root, node)
   @slots[node].parent = root
   @slots[parent].children -= 1
   @slots[root].children += 1
 }
 
 fn Forest.release(edit self, leaf: Node, root: Node) {
+  proved require @is_sound() and @is_tidy_except(leaf, root) and leaf < @slots.size
+  proved require tree_of(@roles[leaf]) == root and @is_vacant_leaf(leaf)
+  claim @is_sound()
+    and @is_tidy_except((old @slots)[leaf].parent else root, root)
+    and @is_tidied_from(old self)
+  claim @roles == (old @roles).with_item_at(leaf, :free)
+  claim @is_near_root(leaf, root)
+  claim every other: Node {
+    if (old self).is_near_root(other, root) { @is_near_root(other, root) }
+  }
+
+  prove every node, role in @roles { node == leaf or tree_of(role) != leaf } by {
+    root_is_above(self, leaf, u32(node))
+  }
+
   if @slots[leaf].parent is some(parent) { @slots[parent].children -= 1 }
-  @slots[leaf].parent = none
   @slots[root].vacant -= 1
+  @slots[leaf] = Slot {}
   @free.push(leaf)
+  @roles = proof_only(@roles.with_item_at(leaf, :free))
 }
