@@ -34,6 +34,10 @@ pub spec fn Forest.members_in(self, root: Node) -> Int { @roles.count_of(:member
 
 pub spec fn Forest.vacant_in(self, root: Node) -> Int { @roles.count_of(:vacant(root)) }
 
+pub spec fn Forest.population(self) -> Int { @roles.count(role => role is :member(_)) }
+
+pub spec fn Forest.has_free_nodes(self) -> Bool { @free.size > 0 }
+
 // No tree has more vacant nodes than members.
 pub spec fn Forest.is_lean(self) -> Bool {
   every root: Node { @vacant_in(root) <= @members_in(root) }
@@ -44,16 +48,24 @@ pub spec fn merged(home: Node?, a: Node, b: Node, root: Node) -> Node? {
   if home == a or home == b { root } else { home }
 }
 
+// Given each tree's new root at its old one, no two trees get the same.
+pub spec fn is_one_to_one(new_roots: [Node?]) -> Bool {
+  every a in 0..new_roots.size {
+    every b in 0..a { new_roots[a] is none or new_roots[a] != new_roots[b] }
+  }
+}
+
 // The trees have the same members as before, and no more vacant nodes.
 pub spec fn Forest.is_tidied_from(self, before: Forest) -> Bool {
   @slots.size == before.slots.size
+    and @population() == before.population()
     and (every node: Node { @home(node) == before.home(node) })
     and (every root: Node { @members_in(root) == before.members_in(root) })
     and every root: Node { @vacant_in(root) <= before.vacant_in(root) }
 }
 
 pub fn Forest.new() -> Forest {
-  claim result.is_valid() and result.capacity() == 0
+  claim result.is_valid() and result.capacity() == 0 and not result.has_free_nodes()
   claim every node: Node { result.home(node) is none and result.vacant_in(node) == 0 }
 
   Forest { slots: [], free: [], roles: proof_only([]) }
@@ -100,9 +112,18 @@ pub fn Forest.add(edit self) -> Node {
   claim (old self).home(result) is none and @home(result) == result
   claim every node: Node { (old self).home(node) != result }
   claim every node: Node { node == result or @home(node) == (old self).home(node) }
-  claim every root: Node { @members_in(root) >= (old self).members_in(root) }
+  claim every root: Node {
+    @members_in(root) == (old self).members_in(root) + Int(root == result)
+  }
+
   claim every root: Node { @vacant_in(root) == (old self).vacant_in(root) }
   claim result <= (old self).capacity() and @capacity() == max((old self).capacity(), result + 1)
+  claim @population() == (old self).population() + 1
+  claim if (old self).has_free_nodes() {
+    result < (old self).capacity()
+  } else {
+    result == (old self).capacity() and not @has_free_nodes()
+  }
 
   slot = Slot { is_occupied: true, members: 1 }
   if @free.pop() is some(node) {
@@ -124,6 +145,12 @@ pub fn Forest.merge(edit self, a: Node, b: Node) -> Node {
   claim result == a or result == b
   claim every node: Node { @home(node) == merged((old self).home(node), a, b, result) }
   claim if (old self).is_lean() { @is_lean() }
+  claim @population() == (old self).population()
+    and @has_free_nodes() == (old self).has_free_nodes()
+  claim @members_in(result) == (old self).members_in(a) + (old self).members_in(b)
+  claim every root: Node {
+    root == a or root == b or @members_in(root) == (old self).members_in(root)
+  }
 
   (root, child) = if @slots[a].rank >= @slots[b].rank { (a, b) } else { (b, a) }
   if @slots[root].rank == @slots[child].rank { @slots[root].rank += 1 }
@@ -140,7 +167,7 @@ pub fn Forest.merge(edit self, a: Node, b: Node) -> Node {
 pub fn Forest.vacate(edit self, member: Node, root: Node) {
   proved require @is_valid() and @home(member) == root
   claim @is_valid() and @capacity() == (old self).capacity()
-  claim @home(member) is none
+  claim @home(member) is none and @population() == (old self).population() - 1
   claim every node: Node { node == member or @home(node) == (old self).home(node) }
   claim every other: Node {
     other == root or @members_in(other) == (old self).members_in(other)

@@ -1,16 +1,58 @@
 // Groups of nodes. The forest says which group a member is in, and the rosters say which members a
 // group has. This module keeps the two in step, and decides when to rebuild.
-import ./forest { Forest, Node }
+import ./forest { Forest, Node, merged }
 import ./rosters { Birth, Rosters }
 
 pub type Partition { pub readonly forest: Forest, pub readonly rosters: Rosters }
+  claim @forest.is_valid() and @rosters.is_valid()
+  claim every node: Node { @rosters.home(node) == @forest.home(node) }
+  // No group has more vacant nodes than members.
+  claim @forest.is_lean()
 
-pub fn Partition.new() -> Partition { Partition { forest: Forest.new(), rosters: Rosters.new() } }
+// The root of a member's group, or none if the node isn't a member.
+pub spec fn Partition.home(self, node: Int) -> Node? { @forest.home(node) }
 
-pub fn Partition.find_and_tidy(edit self, member: Node) -> Node { @forest.find_and_tidy(member) }
+pub spec fn Partition.born(self, node: Int) -> Int { @rosters.born(node) }
+
+pub spec fn Partition.has_group(self, root: Node) -> Bool { @forest.members_in(root) > 0 }
+
+pub spec fn Partition.population(self) -> Int { @forest.population() }
+
+pub fn Partition.new() -> Partition {
+  claim result.population() == 0 and every node: Node { result.home(node) is none }
+  claim result.forest.capacity() == 0 and not result.forest.has_free_nodes()
+
+  Partition { forest: Forest.new(), rosters: Rosters.new() }
+}
+
+pub fn Partition.find_and_tidy(edit self, member: Node) -> Node {
+  proved require @home(member) is not none
+  claim @home(member) == result
+  claim @forest.is_tidied_from(old @forest) and identical(@rosters, old @rosters)
+
+  @forest.find_and_tidy(member)
+}
 
 // Adds a member in a group of its own.
 pub fn Partition.add(edit self, birth: Birth) -> Node {
+  claim (old self).home(result) is none and every node: Node { (old self).home(node) != result }
+  claim @home(result) == result and @born(result) == birth
+  claim every node: Node { node == result or @home(node) == (old self).home(node) }
+  claim every node: Node { node == result or @born(node) == (old self).born(node) }
+  claim every root: Node {
+    if (old self).has_group(root) { root != result and @has_group(root) }
+  }
+
+  claim @population() == (old self).population() + 1
+  claim @forest.capacity() <= max((old @forest).capacity(), 2 * @population())
+  claim if not (old @forest).has_free_nodes() {
+    result == (old @forest).capacity()
+      and @forest.capacity() == result + 1
+      and not @forest.has_free_nodes()
+  }
+
+  proof forest.full_forest_is_half_members(@forest)
+
   member = @forest.add()
   @rosters.add(member, birth)
   member
@@ -18,6 +60,18 @@ pub fn Partition.add(edit self, birth: Birth) -> Node {
 
 // Joins the groups that have these two roots, and returns the root of the result.
 pub fn Partition.merge(edit self, a: Node, b: Node) -> Node {
+  proved require a != b and @has_group(a) and @has_group(b)
+  claim (result == a or result == b) and @has_group(result)
+  claim every node: Node { @home(node) == merged((old self).home(node), a, b, result) }
+  claim every node: Node { @born(node) == (old self).born(node) }
+  claim every other: Node {
+    other == a or other == b or @has_group(other) == (old self).has_group(other)
+  }
+
+  claim @population() == (old self).population()
+  claim @forest.capacity() == (old @forest).capacity()
+  claim @forest.has_free_nodes() == (old @forest).has_free_nodes()
+
   root = @forest.merge(a, b)
   @rosters.merge(root, if root == a { b } else { a })
   root
@@ -26,20 +80,60 @@ pub fn Partition.merge(edit self, a: Node, b: Node) -> Node {
 // A rebuild visits fewer members than there are vacant nodes, so the removals that left those pay
 // for it.
 pub fn Partition.remove(edit self, member: Node, root: Node) {
+  proved require @home(member) == root
+  claim @home(member) is none
+  claim every node: Node { node == member or @home(node) == (old self).home(node) }
+  claim every node: Node { @born(node) == (old self).born(node) }
+  claim every other: Node {
+    other == root or @has_group(other) == (old self).has_group(other)
+  }
+
+  claim @population() == (old self).population() - 1
+  claim @forest.capacity() == (old @forest).capacity()
+
   @forest.vacate(member, root)
   @rosters.remove(member, root)
+  proof forest.empty_tree_has_no_vacancy(@forest, root)
   if @forest.needs_rebuild(root) { @forest.rebuild(root, @rosters.members(root)) }
 }
 
 // Given all the members, returns the same groups with no vacant or free nodes. A member's new node
 // is its position in `members`. The list has each group's new root at its old one.
 pub fn Partition.compacted(self, members: [Node]) -> (Partition, List<Node?>) {
+  proved require members.all_distinct(node => node)
+    and every node in members { @home(node) is not none }
+  claim result.0.is_renumbering_of(self, members, result.1)
+
   var compact = Partition.new(), new_roots = List<Node?>.filled(@forest.capacity(), none)
-  for member in members {
+  for at, member in members {
+    invariant compact.is_renumbering_of(self, members[..at], new_roots)
+    invariant not compact.forest.has_free_nodes()
+
     root = @forest.find(member)
     node = compact.add(@rosters.birth(member))
     new_roots[root] = if new_roots[root] is some(group) { compact.merge(group, node) } else { node }
   }
 
   (compact, new_roots)
+}
+
+pub spec fn Partition.is_renumbering_of(
+  self,
+  source: Partition,
+  members: [Node],
+  new_roots: [Node?],
+) -> Bool {
+  @population() == members.size
+    and @forest.capacity() == members.size
+    and (every node, member in members { @born(node) == source.born(member) })
+    and (every node, member in members {
+      source.home(member) is some(root)
+        and root < new_roots.size
+        and new_roots[root] is not none
+        and @home(node) == new_roots[root]
+    })
+    and (every root in new_roots {
+      if root is some(group) { group < members.size and @has_group(group) }
+    })
+    and forest.is_one_to_one(new_roots)
 }

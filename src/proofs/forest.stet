@@ -17,6 +17,7 @@ pub spec fn Forest.is_sound(self) -> Bool {
     and (every node in 0..@slots.size { @slots[node].vacant == @vacant_in(u32(node)) })
     and (every node in @free { node < @slots.size and @roles[node] is :free })
     and @free.all_distinct(node => node)
+    and @free.size == @roles.count_of(:free)
 }
 
 spec fn Forest.has_sound_parent(self, node: Int) -> Bool {
@@ -78,6 +79,7 @@ proof fn rerooting_adds_counts(roles: [Role], child: Node, root: Node) {
   require child != root
 
   spec after = rerooted(roles, child, root)
+  claim after.count(role => role is :member(_)) == roles.count(role => role is :member(_))
   claim after.count_of(:member(child)) == 0 and after.count_of(:vacant(child)) == 0
   claim after.count_of(:member(root))
     == roles.count_of(:member(root)) + roles.count_of(:member(child))
@@ -132,7 +134,15 @@ pub proof fn empty_tree_has_no_vacancy(forest: Forest, root: Node) {
 
   claim if forest.members_in(root) == 0 { forest.vacant_in(root) == 0 }
 
-  if forest.members_in(root) == 0 { flat_tree_has_one_vacancy(forest, root) }
+  if forest.members_in(root) == 0 {
+    flat_tree_has_one_vacancy(forest, root)
+    prove every node, role in forest.roles { node == root or tree_of(role) != root }
+    prove every node, slot in forest.slots {
+      slot.parent != root or forest.roles[root] != :vacant(root)
+    }
+
+    prove every role in forest.roles { role != :vacant(root) }
+  }
 }
 
 proof fn root_is_above(forest: Forest, root: Node, node: Node) {
@@ -144,4 +154,75 @@ proof fn root_is_above(forest: Forest, root: Node, node: Node) {
   }
 
   if forest.slots[node].parent is some(parent) { root_is_above(forest, root, parent) }
+}
+
+// A forest only grows when it has no free nodes, so this limits how large it gets.
+pub proof fn full_forest_is_half_members(forest: Forest) {
+  require forest.is_valid(), forest.is_lean()
+
+  claim forest.has_free_nodes() or forest.capacity() <= 2 * forest.population()
+
+  lean_below(forest.roles, 1 << 32)
+  count_same(
+    forest.roles,
+    role => role is :member(root) and root < 1 << 32,
+    role => role is :member(_),
+  )
+  roles_add_up(forest.roles)
+}
+
+proof fn lean_below(roles: [Role], limit: Int) {
+  require 0 <= limit <= 1 << 32
+  require every root: Node {
+    roles.count_of(:vacant(root)) <= roles.count_of(:member(root))
+  }
+
+  decreases limit
+
+  claim vacant_below(roles, limit) <= members_below(roles, limit)
+
+  if limit > 0 {
+    lean_below(roles, limit - 1)
+    one_more_tree(roles, u32(limit - 1))
+  }
+}
+
+proof fn one_more_tree(roles: [Role], root: Node) {
+  claim vacant_below(roles, root + 1) == vacant_below(roles, root) + roles.count_of(:vacant(root))
+  claim members_below(roles, root + 1) == members_below(roles, root) + roles.count_of(:member(root))
+}
+
+proof fn roles_add_up(roles: [Role]) {
+  claim roles.size
+    == roles.count_of(:free) + vacant_below(roles, 1 << 32) + members_below(roles, 1 << 32)
+}
+
+spec fn vacant_below(roles: [Role], limit: Int) -> Int {
+  roles.count(role => role is :vacant(root) and root < limit)
+}
+
+spec fn members_below(roles: [Role], limit: Int) -> Int {
+  roles.count(role => role is :member(root) and root < limit)
+}
+
+pub proof fn member_count_is_list_size(forest: Forest, root: Node, members: [Node]) {
+  require forest.is_valid(), members.all_distinct(node => node)
+  require every node: Node { members.has(node) == (forest.home(node) == root) }
+
+  claim forest.members_in(root) == members.size
+
+  count_is_list_size(forest.roles, root, members)
+}
+
+proof fn count_is_list_size(roles: [Role], root: Node, members: [Node]) {
+  require roles.size <= 1 << 32, members.all_distinct(node => node)
+  require every node in members { node < roles.size and roles[node] == :member(root) }
+  require every node, role in roles { role != :member(root) or members.has(u32(node)) }
+  decreases members.size
+
+  claim roles.count_of(:member(root)) == members.size
+
+  if members.last() is some(last) {
+    count_is_list_size(roles.with_item_at(last, :free), root, members[..members.size - 1])
+  }
 }
