@@ -1,7 +1,7 @@
 // Lasting names for groups, whose roots change as they're merged.
 //
 // A group has no record here until it's asked for a handle, so merges alone never make this grow.
-import ./forest { Node }
+import ./forest { Node, is_one_to_one, merged }
 
 // No number is issued twice, so a dead handle can't come to lead to another group.
 pub type Handle { number: Int }
@@ -19,12 +19,39 @@ pub type Handles {
   lineages: Map<LineageId, Lineage> = Map(),
   by_handle: Map<Handle, LineageId> = Map(),
   by_root: Map<Node, LineageId> = Map(),
-  issued: Int = 0,
+  pub readonly issued: Int = 0,
   // How many handles have been dropped since the tables were last shrunk.
   dropped: Int = 0,
 }
 
-pub fn Handles.new() -> Handles { Handles {} }
+pub spec fn Handles.has_issued(self, handle: Handle) -> Bool { handle.number < @issued }
+
+pub spec fn Handles.is_old(self, handle: Handle) -> Bool {
+  @root(handle) is some(root) and @current(root) != handle
+}
+
+// The two indexes agree with the lineages.
+pub spec fn Handles.is_valid(self) -> Bool {
+  @has_sound_lineages()
+    and (every id, lineage in @lineages { @by_root.get(lineage.root) == id })
+    and every root, id in @by_root { @lineages.get(id)?.root == root }
+}
+
+spec fn Handles.has_sound_lineages(self) -> Bool {
+  (every id, lineage in @lineages { id < @issued and @by_handle.get(lineage.current) == id })
+    and (every handle, id in @by_handle { @has_issued(handle) and @lineages.has(id) })
+    and every id, lineage in @lineages {
+      every handle: Handle {
+        lineage.handles.has(handle) == (@by_handle.get(handle) == id)
+      }
+    }
+}
+
+pub fn Handles.new() -> Handles {
+  claim result.is_valid() and every handle: Handle { result.root(handle) is none }
+
+  Handles {}
+}
 
 // Returns the root of the group that a handle leads to.
 pub fn Handles.root(self, handle: Handle) -> Node? {
@@ -37,6 +64,20 @@ pub fn Handles.current(self, root: Node) -> Handle? {
 }
 
 pub fn Handles.current_or_issue(edit self, root: Node) -> Handle {
+  proved require @is_valid()
+  claim @is_valid() and @issued >= old @issued
+  claim @root(result) == root and @current(root) == result
+  claim if (old self).current(root) is some(current) {
+    result == current
+  } else {
+    not (old self).has_issued(result)
+  }
+
+  claim every other: Handle { other == result or @root(other) == (old self).root(other) }
+  claim every other: Node {
+    other == root or @current(other) == (old self).current(other)
+  }
+
   if @current(root) is some(current) { return current }
   id = @issued
   @issued += 1
@@ -50,6 +91,17 @@ pub fn Handles.current_or_issue(edit self, root: Node) -> Handle {
 // Records that two groups became the one at `root`. The keeper's handle stays current. If it has
 // none, it inherits the absorbed group's.
 pub fn Handles.merge(edit self, keeper: Node, absorbed: Node, root: Node) {
+  proved require @is_valid() and keeper != absorbed and (root == keeper or root == absorbed)
+  claim @is_valid() and @issued == old @issued
+  claim every handle: Handle {
+    @root(handle) == merged((old self).root(handle), keeper, absorbed, root)
+  }
+
+  claim @current(root) == ((old self).current(keeper) else (old self).current(absorbed))
+  claim every other: Node {
+    other == keeper or other == absorbed or @current(other) == (old self).current(other)
+  }
+
   id = match (@by_root.swap_remove(keeper), @by_root.swap_remove(absorbed)) {
     (some(first), some(second)) => @join_lineages(first, second)
     (some(only), none) | (none, some(only)) => only
@@ -62,16 +114,72 @@ pub fn Handles.merge(edit self, keeper: Node, absorbed: Node, root: Node) {
 
 // Records that a group has lost its last member.
 pub fn Handles.end_group(edit self, root: Node) {
+  proved require @is_valid()
+  claim @is_valid() and @issued == old @issued
+  claim every handle: Handle {
+    @root(handle) == if (old self).root(handle) == root { none } else { (old self).root(handle) }
+  }
+
+  claim every other: Node {
+    other == root or @current(other) == (old self).current(other)
+  }
+
   id = @by_root.swap_remove(root) else return
   ended = @take_lineage(id)
-  for handle in ended.handles { @by_handle.swap_remove(handle) }
+  for handle in ended.handles {
+    invariant every other: Handle {
+      @by_handle.get(other)
+        == if ended.handles.has(other) and not _rest.has(other) {
+          none
+        } else {
+          (old @by_handle).get(other)
+        }
+    }
+
+    @by_handle.swap_remove(handle)
+  }
+
   @note_dropped(ended.handles.size)
 }
 
 // Records that every group has a new root, which is listed at its old one.
 pub fn Handles.renumber(edit self, new_roots: [Node?]) {
+  proved require @is_valid() and is_one_to_one(new_roots)
+  claim @is_valid() and @issued == old @issued
+  claim every handle: Handle {
+    if (old self).root(handle) is some(root) {
+      root < new_roots.size
+        and @root(handle) == new_roots[root]
+        and new_roots[root] is some(new_root)
+        and @current(new_root) == (old self).current(root)
+    } else {
+      @root(handle) is none
+    }
+  }
+
   @by_root.clear()
   for at in 0..@lineages.size {
+    invariant @lineages.size == old @lineages.size
+    invariant every i in 0..@lineages.size {
+      @lineages.key_at(i) == (old @lineages).key_at(i)
+        and @lineages.value_at(i).current == (old @lineages).value_at(i).current
+        and identical(@lineages.value_at(i).handles, (old @lineages).value_at(i).handles)
+    }
+
+    invariant every i in at..@lineages.size {
+      @lineages.value_at(i).root == (old @lineages).value_at(i).root
+    }
+
+    invariant every i in 0..at {
+      (old @lineages).value_at(i).root < new_roots.size
+        and new_roots[(old @lineages).value_at(i).root] == @lineages.value_at(i).root
+        and @by_root.get(@lineages.value_at(i).root) == @lineages.key_at(i)
+    }
+
+    invariant every node, id in @by_root {
+      @lineages.position(id) is some(i) and i < at and @lineages.value_at(i).root == node
+    }
+
     root = new_roots[@lineages.value_at(at).root] else panic("a handle's group has members")
     @lineages.value_at(at).root = root
     @by_root[root] = @lineages.key_at(at)
@@ -80,6 +188,15 @@ pub fn Handles.renumber(edit self, new_roots: [Node?]) {
 
 // Drops a handle unless it's current, and returns whether it did.
 pub fn Handles.forget(edit self, handle: Handle) -> Bool {
+  proved require @is_valid()
+  claim @is_valid() and @issued == old @issued
+  claim result == (old self).is_old(handle)
+  claim every other: Handle {
+    @root(other) == if result and other == handle { none } else { (old self).root(other) }
+  }
+
+  claim every root: Node { @current(root) == (old self).current(root) }
+
   id = @by_handle.get(handle) else return false
   if @lineages[id].current == handle { return false }
   @lineages[id].handles.swap_remove(handle)
@@ -90,25 +207,74 @@ pub fn Handles.forget(edit self, handle: Handle) -> Bool {
 
 // Drops every handle that isn't current.
 pub fn Handles.forget_old(edit self) {
-  count = @by_handle.size
-  @by_handle.retain((handle, id) => @lineages[id].current == handle)
-  for at in 0..@lineages.size {
-    edit lineage = @lineages.value_at(at)
-    lineage.handles = Set.of([lineage.current])
+  proved require @is_valid()
+  claim @is_valid() and @issued == old @issued
+  claim every handle: Handle {
+    @root(handle) == if (old self).is_old(handle) { none } else { (old self).root(handle) }
   }
 
-  @note_dropped(count - @by_handle.size)
+  claim every root: Node { @current(root) == (old self).current(root) }
+
+  handles = @by_handle.keys()
+  for at, handle in handles {
+    invariant @is_valid() and @issued == old @issued
+    invariant every root: Node { @current(root) == (old self).current(root) }
+    invariant every other: Handle {
+      @root(other)
+        == if (old self).is_old(other) and handles[..at].has(other) {
+          none
+        } else {
+          (old self).root(other)
+        }
+    }
+
+    _ = @forget(handle)
+  }
 }
 
 // The smaller lineage moves into the larger, which costs amortized logarithmic time for each
 // handle. In return there are no chains of old handles, so any one of them can be dropped by
 // itself.
 fn Handles.join_lineages(edit self, keeper: LineageId, absorbed: LineageId) -> LineageId {
+  proved require @has_sound_lineages()
+    and keeper != absorbed
+    and @lineages.has(keeper)
+    and @lineages.has(absorbed)
+  claim @has_sound_lineages() and @issued == old @issued and identical(@by_root, old @by_root)
+  claim result == keeper or result == absorbed
+  claim @lineages.has(keeper) == (result == keeper)
+    and @lineages.has(absorbed) == (result == absorbed)
+  claim @lineages.get(result)?.current == (old @lineages).get(keeper)?.current
+  claim every id: LineageId {
+    id == keeper or id == absorbed or identical(@lineages.get(id), (old @lineages).get(id))
+  }
+
+  claim every handle: Handle {
+    @by_handle.get(handle)
+      == if (old @by_handle).get(handle) is some(id) and (id == keeper or id == absorbed) {
+        some(result)
+      } else {
+        (old @by_handle).get(handle)
+      }
+  }
+
   is_keeper_larger = @lineages[keeper].handles.size >= @lineages[absorbed].handles.size
   (larger, smaller) = if is_keeper_larger { (keeper, absorbed) } else { (absorbed, keeper) }
   @lineages[larger].current = @lineages[keeper].current
   moved = @take_lineage(smaller)
-  for handle in moved.handles { @by_handle[handle] = larger }
+  for handle in moved.handles {
+    invariant every other: Handle {
+      @by_handle.get(other)
+        == if moved.handles.has(other) and not _rest.has(other) {
+          some(larger)
+        } else {
+          (old @by_handle).get(other)
+        }
+    }
+
+    @by_handle[handle] = larger
+  }
+
   @lineages[larger].handles.add_all(moved.handles)
   larger
 }
@@ -120,11 +286,24 @@ fn Handles.take_lineage(edit self, id: LineageId) -> Lineage {
 // A table keeps the room of what's removed from it. Shrinking them all takes time for each handle
 // that's left, so it waits until more than that many have been dropped.
 fn Handles.note_dropped(edit self, count: Int) {
+  proved require @is_valid()
+  claim @is_valid() and @issued == old @issued
+  claim every handle: Handle { @root(handle) == (old self).root(handle) }
+  claim every root: Node { @current(root) == (old self).current(root) }
+
   @dropped += count
   if @dropped <= @by_handle.size { return }
   @dropped = 0
   @by_handle.shrink_to_fit()
   @by_root.shrink_to_fit()
   @lineages.shrink_to_fit()
-  for at in 0..@lineages.size { @lineages.value_at(at).handles.shrink_to_fit() }
+  for at in 0..@lineages.size {
+    invariant @is_valid()
+    invariant every id: LineageId { @lineages.get(id)?.root == (old @lineages).get(id)?.root }
+    invariant every id: LineageId {
+      @lineages.get(id)?.current == (old @lineages).get(id)?.current
+    }
+
+    @lineages.value_at(at).handles.shrink_to_fit()
+  }
 }
