@@ -3,10 +3,12 @@
 pub module
 
 import ./src/directory { Directory }
-import ./src/forest { Node }
+import ./src/forest { Node, merged }
 import ./src/handles { Handles }
 import ./src/partition { Partition }
 import ./src/rosters { Birth }
+
+part src/terms
 
 // Storage is compacted when it has room for more nodes than this for each key. At most two for each
 // key are in use, so a compaction frees at least half, and the removals before it pay for it.
@@ -22,9 +24,29 @@ pub type Groups<K: Key + Copy + Owned> {
   handles: Handles,
   next_birth: Birth,
 }
+  // Every live key is in exactly one group, and a group has nothing but live keys.
+  claim every node: Node {
+    @directory.is_occupied(node) == (@partition.home(node) is not none)
+  }
+  claim @partition.population() == @directory.nodes.size
+  // A handle never leads to a group that has ended.
+  claim every handle: Handle {
+    if @handles.root(handle) is some(root) { @partition.has_group(root) }
+  }
+  claim @handles.is_valid()
+  claim every node: Node {
+    @partition.home(node) is none or @partition.born(node) < @next_birth
+  }
+  // Storage follows the live population.
+  claim every pub method {
+    if (old self).is_compact() { @is_compact() }
+  }
+  // No handle is ever issued again.
+  claim every pub method { @handles.issued >= old @handles.issued }
 
 // A look at one group. It borrows the collection, so it's for reading now and not for keeping.
 pub type Group<K: Key + Copy + Owned> { groups: read Groups<K>, root: Node }
+  claim @groups.partition.has_group(@root)
 
 // A lasting name for a group, which can be copied, compared and used as a Map's key. Nothing ties
 // it to one collection, so use it only with the one that it came from.
@@ -38,6 +60,8 @@ UnknownKey is Shown {
 }
 
 pub fn Groups.new() -> Groups<K> {
+  claim result.key_count() == 0 and result.is_compact()
+
   Groups {
     directory: Directory.new(),
     partition: Partition.new(),
@@ -55,16 +79,35 @@ pub fn Groups.stored_nodes(self) -> Size { @partition.forest.capacity() }
 pub fn Groups.has(self, key: K) -> Bool { @directory.nodes.has(key) }
 
 // Whether both keys are in one group. An unknown key is together with nothing, not even itself.
-pub fn Groups.are_together(self, a: K, b: K) -> Bool { @find(a) is some(root) and @find(b) == root }
+pub fn Groups.are_together(self, a: K, b: K) -> Bool {
+  claim result == @together(a, b)
+
+  @find(a) is some(root) and @find(b) == root
+}
 
 pub fn Groups.group_of(self, key: K) -> Group<K>? {
   from self
+  claim (result is not none) == @has(key)
+  claim if result is some(group) {
+    identical(group.groups, self)
+      and every other: K { group.includes(other) == @together(key, other) }
+  }
 
   Group { groups: self, root: try @find(key) }
 }
 
 // Adds a key in a group of its own. Returns false, and changes nothing, if it's already there.
 pub fn Groups.add(edit self, key: K) -> ignorable Bool {
+  claim result == not (old self).has(key) and @has(key)
+  claim result or @answers_like(old self)
+  claim @treats_others_like(old self, key)
+  claim if result { @is_alone(key) and @handle(key) is none }
+  claim if result {
+    every other: K {
+      if (old self).has(other) { @born(other) < @born(key) }
+    }
+  }
+
   if @has(key) { return false }
   @directory.put(key, @partition.add(@next_birth))
   @next_birth += 1
@@ -73,6 +116,10 @@ pub fn Groups.add(edit self, key: K) -> ignorable Bool {
 
 // Has the first key's group absorb the second's. Returns false if they were already together.
 pub fn Groups.merge(edit self, a: K, b: K) -> ignorable Bool fails UnknownKey {
+  claim fails == not ((old self).has(a) and (old self).has(b))
+  claim if succeeds { result == not (old self).together(a, b) }
+  claim if succeeds and result { @is_merge_of(old self, a, b) } else { @answers_like(old self) }
+
   (node_a, node_b) = (@node(a), @node(b))
   keeper = @partition.find_and_tidy(node_a)
   absorbed = @partition.find_and_tidy(node_b)
@@ -83,8 +130,12 @@ pub fn Groups.merge(edit self, a: K, b: K) -> ignorable Bool fails UnknownKey {
 
 // Deletes a key, and leaves the rest of its group together. Returns false if it wasn't there.
 pub fn Groups.remove(edit self, key: K) -> ignorable Bool {
+  claim result == (old self).has(key) and not @has(key)
+  claim @treats_others_like(old self, key)
+
   member = @directory.nodes.get(key) else return false
-  @leave(member, @partition.forest.find(member))
+  root = @partition.forest.find(member)
+  leave(edit @partition, edit @handles, member, root)
   @directory.remove(key)
   @compact_if_sparse()
   true
@@ -92,8 +143,14 @@ pub fn Groups.remove(edit self, key: K) -> ignorable Bool {
 
 // Puts a key in a group of its own. Returns false if it was already alone.
 pub fn Groups.split_off(edit self, key: K) -> ignorable Bool fails UnknownKey {
+  claim fails == not (old self).has(key)
+  claim if succeeds { result == not (old self).is_alone(key) and @is_alone(key) }
+  claim if succeeds and result { @handle(key) is none } else { @answers_like(old self) }
+  claim @treats_others_like(old self, key) and @born(key) == (old self).born(key)
+
   member = @node(key)
   root = @partition.forest.find(member)
+  proof lone_member_is_alone(self, key, member, root)
   if @partition.forest.member_count(root) == 1 { return false }
   _ = @isolate(key, member, root)
   true
@@ -101,6 +158,14 @@ pub fn Groups.split_off(edit self, key: K) -> ignorable Bool fails UnknownKey {
 
 // Moves one key into the group of another. Returns false if they were already together.
 pub fn Groups.move(edit self, key: K, to: K) -> ignorable Bool fails UnknownKey {
+  claim fails == not ((old self).has(key) and (old self).has(to))
+  claim if succeeds {
+    result == not (old self).together(key, to) and @together(key, to)
+  }
+
+  claim (succeeds and result) or @answers_like(old self)
+  claim @treats_others_like(old self, key) and @born(key) == (old self).born(key)
+
   (member, host) = (@node(key), @node(to))
   source = @partition.find_and_tidy(member)
   target = @partition.find_and_tidy(host)
@@ -113,73 +178,187 @@ pub fn Groups.move(edit self, key: K, to: K) -> ignorable Bool fails UnknownKey 
 // Returns the current handle of a key's group. It stays the same until that group is absorbed or
 // loses its last member. A group only gets a handle when it's first asked for one.
 pub fn Groups.handle_of(edit self, key: K) -> Handle fails UnknownKey {
+  claim fails == not (old self).has(key)
+  claim if succeeds { @handle(key) == result and @leads_to(result, key) }
+  claim if succeeds and (old self).handle(key) is none {
+    @has_just_issued(old self, result)
+  } else {
+    @answers_like(old self)
+  }
+
   root = @partition.find_and_tidy(@node(key))
   @handles.current_or_issue(root)
 }
 
 // Returns a handle's group, or the one that absorbed it. It's none once that group has ended.
 pub fn Groups.group(self, handle: Handle) -> Group<K>? {
+  claim if result is some(group) {
+    identical(group.groups, self) and every key: K { group.includes(key) == @leads_to(handle, key) }
+  } else {
+    every key: K { not @leads_to(handle, key) }
+  }
+
   Group { groups: self, root: try @handles.root(handle) }
 }
 
 // Returns the current handle of the group that a handle leads to. Two handles lead to the same
 // group exactly when they have the same current one.
 pub fn Groups.current_handle(self, handle: Handle) -> Handle? {
+  claim every key: K {
+    @leads_to(handle, key) == (result is not none and result == @handle(key))
+  }
+
   @handles.current(try @handles.root(handle))
 }
 
 // Frees the record of an old handle, which then leads nowhere. Returns false, and changes nothing,
 // if the handle is current or already leads nowhere.
-pub fn Groups.forget_handle(edit self, handle: Handle) -> ignorable Bool { @handles.forget(handle) }
+pub fn Groups.forget_handle(edit self, handle: Handle) -> ignorable Bool {
+  claim result == (old @handles).is_old(handle)
+  claim @has_groups_of(old self) and every key: K { @handle(key) == (old self).handle(key) }
+  claim every other: Handle {
+    if result and other == handle { @leads_nowhere(other) } else { @leads_like(old self, other) }
+  }
+
+  @handles.forget(handle)
+}
 
 // Forgets all the old handles, and keeps the current ones.
-pub fn Groups.forget_old_handles(edit self) { @handles.forget_old() }
+pub fn Groups.forget_old_handles(edit self) {
+  claim @has_groups_of(old self) and every key: K { @handle(key) == (old self).handle(key) }
+  claim every handle: Handle {
+    if (old @handles).is_old(handle) {
+      @leads_nowhere(handle)
+    } else {
+      @leads_like(old self, handle)
+    }
+  }
+
+  @handles.forget_old()
+}
 
 pub fn Group.size(self) -> Size { @groups.partition.forest.member_count(@root) }
 
 // Returns the member that was added to the collection first.
 pub fn Group.oldest(self) -> K {
+  claim @includes(result)
+  claim every key: K {
+    if @includes(key) { @groups.born(result) <= @groups.born(key) }
+  }
+
   @groups.directory.key(@groups.partition.rosters.oldest(@root))
 }
 
 // Returns the members, oldest first.
 pub fn Group.members(self) -> List<K> {
+  claim every key: K { result.has(key) == @includes(key) }
+  claim result.all_distinct(key => key) and result.size == @size()
+  claim every i in 1..result.size { @groups.born(result[i - 1]) <= @groups.born(result[i]) }
+
   rosters = @groups.partition.rosters
   var members = rosters.members(@root)
+  proof forest.member_count_is_list_size(@groups.partition.forest, @root, members)
   members.sort_by_int(member => rosters.birth(member))
   members.map(member => copy @groups.directory.key(member))
 }
 
 // How many vacant nodes the group holds, which is never more than its size. It's for monitoring,
 // and is the one answer that tidying and rebuilding change.
-pub fn Group.vacant_nodes(self) -> Size { @groups.partition.forest.vacant_count(@root) }
+pub fn Group.vacant_nodes(self) -> Size {
+  claim result <= @size()
+
+  @groups.partition.forest.vacant_count(@root)
+}
 
 fn Groups.node(self, key: K) -> Node fails UnknownKey {
   @directory.nodes.get(key) else fail UnknownKey {}
 }
 
-fn Groups.find(self, key: K) -> Node? { @partition.forest.find(try @directory.nodes.get(key)) }
+fn Groups.find(self, key: K) -> Node? {
+  claim result == @root(key)
+
+  @partition.forest.find(try @directory.nodes.get(key))
+}
 
 fn Groups.join(edit self, keeper: Node, absorbed: Node) {
+  proved require keeper != absorbed
+    and @partition.has_group(keeper)
+    and @partition.has_group(absorbed)
+  claim @has_keys_of(old self) and @has_storage_of(old self)
+  claim every a: K {
+    every b: K {
+      @together(a, b) == is_joined((old self).root(a), (old self).root(b), keeper, absorbed)
+    }
+  }
+
+  claim every handle: Handle {
+    every key: K {
+      @leads_to(handle, key)
+        == is_joined((old @handles).root(handle), (old self).root(key), keeper, absorbed)
+    }
+  }
+
+  claim every key: K {
+    @handle(key)
+      == if is_joined((old self).root(key), keeper, keeper, absorbed) {
+        (old @handles).current(keeper) else (old @handles).current(absorbed)
+      } else {
+        (old self).handle(key)
+      }
+  }
+
   root = @partition.merge(keeper, absorbed)
   @handles.merge(keeper, absorbed, root)
 }
 
-fn Groups.leave(edit self, member: Node, root: Node) {
-  @partition.remove(member, root)
-  if @partition.forest.member_count(root) == 0 { @handles.end_group(root) }
+// This isn't a method, since the directory is out of step until the caller has updated it.
+fn leave(edit partition: Partition, edit handles: Handles, member: Node, root: Node) {
+  proved require partition.home(member) == root and handles.is_valid()
+  proved require every handle: Handle {
+    if handles.root(handle) is some(home) { partition.has_group(home) }
+  }
+
+  claim handles.is_valid() and handles.issued == old handles.issued
+  claim partition.is_without(old partition, member)
+  claim every node: Node {
+    if partition.home(node) is some(home) { handles.current(home) == (old handles).current(home) }
+  }
+
+  claim every handle: Handle {
+    handles.root(handle)
+      == if (old handles).root(handle) is some(home) and partition.has_group(home) {
+        some(home)
+      } else {
+        none
+      }
+  }
+
+  partition.remove(member, root)
+  if partition.forest.member_count(root) == 0 { handles.end_group(root) }
 }
 
 // Takes a key out of its group, and returns the new node where it's alone. It keeps its age.
 fn Groups.isolate(edit self, key: K, member: Node, root: Node) -> Node {
+  proved require @directory.nodes.get(key) == member and @partition.home(member) == root
+  claim @has_keys_of(old self) and @handles.issued == old @handles.issued
+  claim if (old self).is_compact() { @is_compact() }
+  claim @root(key) == result and @handles.current(result) is none
+  claim every other: K {
+    other == key or (@root(other) == (old self).root(other) and @root(other) != result)
+  }
+
+  claim @treats_others_like(old self, key)
+
   birth = @partition.rosters.birth(member)
-  @leave(member, root)
+  leave(edit @partition, edit @handles, member, root)
   alone = @partition.add(birth)
   @directory.put(key, alone)
   alone
 }
 
 fn Groups.compact_if_sparse(edit self) {
+  claim @answers_like(old self) and @is_compact() and @handles.issued == old @handles.issued
+
   if @stored_nodes() <= max_nodes_per_key * @key_count() + spare_nodes { return }
   (compact, new_roots) = @partition.compacted(@directory.nodes.values())
   @partition = compact

@@ -3,13 +3,32 @@ import ./forest { Node }
 
 // For each occupied node, `positions` says where its key is in `nodes`.
 pub type Directory<K: Key + Copy + Owned> { pub readonly nodes: Map<K, Node>, positions: List<u32> }
+  claim every position in 0..@nodes.size { @positions.get(@nodes.value_at(position)) == position }
+
+pub spec fn Directory.is_occupied(self, node: Node) -> Bool {
+  @positions.get(node) is some(position)
+    and position < @nodes.size
+    and @nodes.value_at(position) == node
+}
 
 pub fn Directory.new() -> Directory<K> { Directory { nodes: Map(), positions: [] } }
 
-pub fn Directory.key(self, node: Node) -> read K { @nodes.key_at(@positions[node]) }
+pub fn Directory.key(self, node: Node) -> read K {
+  claim if @is_occupied(node) { @nodes.get(result) == node }
+
+  @nodes.key_at(@positions[node])
+}
 
 // Gives a key a node that no other key has, in place of any that it had.
 pub fn Directory.put(edit self, key: K, node: Node) {
+  proved require not @is_occupied(node) or @nodes.get(key) == node
+  claim @nodes.get(key) == node and @nodes.size == old @nodes.size + Int(not (old @nodes).has(key))
+  claim every other: K { other == key or @nodes.get(other) == (old @nodes).get(other) }
+  claim every other: Node {
+    @is_occupied(other)
+      == (other == node or ((old self).is_occupied(other) and (old @nodes).get(key) != other))
+  }
+
   position = @nodes.position_or_insert(key, node)
   @nodes.value_at(position) = node
   if node >= @positions.size { @positions.grow_to(Int(node) + 1, 0) }
@@ -17,6 +36,12 @@ pub fn Directory.put(edit self, key: K, node: Node) {
 }
 
 pub fn Directory.remove(edit self, key: K) {
+  claim not @nodes.has(key) and @nodes.size == old @nodes.size - Int((old @nodes).has(key))
+  claim every other: K { other == key or @nodes.get(other) == (old @nodes).get(other) }
+  claim every node: Node {
+    @is_occupied(node) == ((old self).is_occupied(node) and (old @nodes).get(key) != node)
+  }
+
   node = @nodes.swap_remove(key) else return
 
   // The Map has moved its last key into the gap.
@@ -26,7 +51,18 @@ pub fn Directory.remove(edit self, key: K) {
 
 // Gives each key the node whose number is its position in `nodes`, and frees the spare room.
 pub fn Directory.renumber(edit self) {
+  claim @nodes.size == old @nodes.size
+  claim every key: K { @nodes.get(key) == (old @nodes).position(key) }
+  claim every node: Node { @is_occupied(node) == (node < @nodes.size) }
+
   @positions = List.filled_by(@nodes.size, position => u32(position))
-  for position in 0..@nodes.size { @nodes.value_at(position) = u32(position) }
+  for position in 0..@nodes.size {
+    invariant @nodes.size == old @nodes.size
+    invariant every i in 0..@nodes.size { @nodes.key_at(i) == (old @nodes).key_at(i) }
+    invariant every i in 0..position { @nodes.value_at(i) == i }
+
+    @nodes.value_at(position) = u32(position)
+  }
+
   @nodes.shrink_to_fit()
 }

@@ -6,6 +6,9 @@ import ./rosters { Birth, Rosters }
 pub type Partition { pub readonly forest: Forest, pub readonly rosters: Rosters }
   claim @forest.is_valid() and @rosters.is_valid()
   claim every node: Node { @rosters.home(node) == @forest.home(node) }
+  claim every node: Node {
+    if @home(node) is some(root) { @has_group(root) }
+  }
   // No group has more vacant nodes than members.
   claim @forest.is_lean()
 
@@ -81,15 +84,10 @@ pub fn Partition.merge(edit self, a: Node, b: Node) -> Node {
 // for it.
 pub fn Partition.remove(edit self, member: Node, root: Node) {
   proved require @home(member) == root
-  claim @home(member) is none
-  claim every node: Node { node == member or @home(node) == (old self).home(node) }
-  claim every node: Node { @born(node) == (old self).born(node) }
+  claim @is_without(old self, member)
   claim every other: Node {
     other == root or @has_group(other) == (old self).has_group(other)
   }
-
-  claim @population() == (old self).population() - 1
-  claim @forest.capacity() == (old @forest).capacity()
 
   @forest.vacate(member, root)
   @rosters.remove(member, root)
@@ -117,6 +115,16 @@ pub fn Partition.compacted(self, members: [Node]) -> (Partition, List<Node?>) {
   (compact, new_roots)
 }
 
+// One member has left, and the rest are as they were.
+pub spec fn Partition.is_without(self, before: Partition, member: Node) -> Bool {
+  @home(member) is none
+    and (every node: Node { node == member or @home(node) == before.home(node) })
+    and (every node: Node { @born(node) == before.born(node) })
+    and @population() == before.population() - 1
+    and @forest.capacity() == before.forest.capacity()
+}
+
+// These members of the source have the same ages and company here, and there are no others.
 pub spec fn Partition.is_renumbering_of(
   self,
   source: Partition,

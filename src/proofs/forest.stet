@@ -226,3 +226,16 @@ proof fn count_is_list_size(roles: [Role], root: Node, members: [Node]) {
     count_is_list_size(roles.with_item_at(last, :free), root, members[..members.size - 1])
   }
 }
+
+// A member of the same tree as this one, if there's any other.
+pub spec fn Forest.companion(self, member: Node, root: Node) -> Node? {
+  require @is_valid(), @home(member) == root
+  claim if result is some(other) {
+    other != member and @home(other) == root and @members_in(root) > 1
+  } else {
+    @members_in(root) == 1 and every node: Node { node == member or @home(node) != root }
+  }
+
+  others = @roles.with_item_at(member, :free)
+  u32(try others.find_where(role => role == :member(root)))
+}
