@@ -157,7 +157,7 @@ pub fn Handles.renumber(edit self, new_roots: [Node?]) {
     }
   }
 
-  @by_root.clear()
+  @by_root = Map()  // Clearing it would take time for all the room that it has ever needed.
   for at in 0..@lineages.size {
     invariant @lineages.size == old @lineages.size
     invariant every i in 0..@lineages.size {
