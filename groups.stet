@@ -170,8 +170,14 @@ pub fn Groups.move(edit self, key: K, to: K) -> ignorable Bool fails UnknownKey 
   source = @partition.find_and_tidy(member)
   target = @partition.find_and_tidy(host)
   if source == target { return false }
+
+  // No step disturbs another key. Saying so for each one keeps the proof quick.
+  prove @treats_others_like(old self, key)
   alone = @isolate(key, member, source)
+  spec isolated = self
   @join(target, alone)
+  prove isolated.treats_others_like(old self, key)  // Its leaving.
+  prove @treats_others_like(isolated, key)          // Its arrival.
   true
 }
 

@@ -57,9 +57,7 @@ pub fn Directory.renumber(edit self) {
 
   @positions = List.filled_by(@nodes.size, position => u32(position))
   for position in 0..@nodes.size {
-    invariant @nodes.size == old @nodes.size
     invariant every i in 0..@nodes.size { @nodes.key_at(i) == (old @nodes).key_at(i) }
-    invariant every i in 0..position { @nodes.value_at(i) == i }
 
     @nodes.value_at(position) = u32(position)
   }

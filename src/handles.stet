@@ -217,7 +217,6 @@ pub fn Handles.forget_old(edit self) {
 
   handles = @by_handle.keys()
   for at, handle in handles {
-    invariant @is_valid() and @issued == old @issued
     invariant every root: Node { @current(root) == (old self).current(root) }
     invariant every other: Handle {
       @root(other)

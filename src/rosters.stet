@@ -72,8 +72,8 @@ pub fn Rosters.members(self, root: Node) -> List<Node> {
 
   var found: List<Node> = [@top(root)], visited = 0
   while visited < found.size {
+    // The list is also the search's queue. It has the top, and the visited members' children.
     invariant 0 <= visited <= found.size and found.all_distinct(node => node)
-    invariant every node in found { @home(node) == root }
     invariant every node: Node {
       found.has(node)
         == (@tops[root] == node or (@parent(node) is some(parent) and found[..visited].has(parent)))
@@ -102,7 +102,6 @@ fn Rosters.list_children(self, parent: Node, edit found: List<Node>) {
 
   var next = @entries[parent].first_child
   while next is some(child) {
-    invariant (old found).is_prefix_of(found) and found.all_distinct(node => node)
     invariant if next is some(sibling) { @parent(sibling) == parent }
     invariant every node: Node {
       found.has(node)
@@ -180,7 +179,6 @@ fn Rosters.meld_children(edit self, member: Node) -> Node? {
 
   var pairs = List<Node>()
   while @detach_first_child(member) is some(first) {
-    invariant @is_sound() and @is_relinked_from(old self)
     invariant every node: Node {
       if @parent(node) == member { (old self).parent(node) == member }
     }
@@ -198,8 +196,6 @@ fn Rosters.meld_children(edit self, member: Node) -> Node? {
 
   var top = try pairs.pop()
   while pairs.pop() is some(pair) {
-    invariant @is_sound() and @is_relinked_from(old self)
-    invariant every node: Node { @parent(node) != member }
     invariant every node: Node {
       @is_top(node) == ((old self).is_top(node) or pairs.has(node) or node == top)
     }

@@ -103,8 +103,6 @@ proof fn flat_tree_has_one_vacancy(forest: Forest, root: Node) {
   prove every node, role in forest.roles { node == root or role != :vacant(root) } by {
     inner_node_is_not_vacant(forest, root, u32(node))
   }
-
-  counted_at_most_once(forest.roles, :vacant(root), root)
 }
 
 // A vacant node has a child of lower rank, which would have to be vacant too.
@@ -123,12 +121,6 @@ proof fn inner_node_is_not_vacant(forest: Forest, root: Node, node: Node) {
   }
 }
 
-proof fn counted_at_most_once(roles: [Role], role: Role, at: Int) {
-  require every node in 0..roles.size { node == at or roles[node] != role }
-
-  claim roles.count_of(role) <= 1
-}
-
 pub proof fn empty_tree_has_no_vacancy(forest: Forest, root: Node) {
   require forest.is_valid()
 
@@ -136,12 +128,9 @@ pub proof fn empty_tree_has_no_vacancy(forest: Forest, root: Node) {
 
   if forest.members_in(root) == 0 {
     flat_tree_has_one_vacancy(forest, root)
-    prove every node, role in forest.roles { node == root or tree_of(role) != root }
     prove every node, slot in forest.slots {
       slot.parent != root or forest.roles[root] != :vacant(root)
     }
-
-    prove every role in forest.roles { role != :vacant(root) }
   }
 }
 
@@ -163,11 +152,6 @@ pub proof fn full_forest_is_half_members(forest: Forest) {
   claim forest.has_free_nodes() or forest.capacity() <= 2 * forest.population()
 
   lean_below(forest.roles, 1 << 32)
-  count_same(
-    forest.roles,
-    role => role is :member(root) and root < 1 << 32,
-    role => role is :member(_),
-  )
   roles_add_up(forest.roles)
 }
 
