@@ -13,3 +13,10 @@
 5. My handle leads to its group, or to the group that absorbed it, and never to any other.
 6. I never find a group with more vacant nodes than members, and rebuilding never changes an answer.
 7. Storage follows the keys that are there now, however many have come and gone.
+
+## Other rules
+- Adding a key that's already there keeps its group and its age. A key that's removed and added again is the youngest.
+- An unknown key is together with nothing, not even itself. Removing one does nothing.
+- Splitting off a key that's already alone keeps its group and its handle. Otherwise the handles stay with the members that it left.
+- A group that has no handle yet inherits the current handle of a group that it absorbs.
+- A current handle can't be forgotten.

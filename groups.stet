@@ -176,8 +176,12 @@ pub fn Groups.move(edit self, key: K, to: K) -> ignorable Bool fails UnknownKey 
   alone = @isolate(key, member, source)
   spec isolated = self
   @join(target, alone)
-  prove isolated.treats_others_like(old self, key)  // Its leaving.
-  prove @treats_others_like(isolated, key)          // Its arrival.
+
+  // The key's leaving disturbed no other.
+  prove isolated.treats_others_like(old self, key)
+
+  // Nor did its arrival.
+  prove @treats_others_like(isolated, key)
   true
 }
 
