@@ -1,9 +1,12 @@
 // `stored_nodes()` only counts the forest's slots. These tests count every byte on the heap.
-import groups { Groups }
+import groups { Groups, Handle }
 import ./meters { bytes_held, with_own_heap }
 
 // A node takes about 120 bytes in all the tables. A key may have four, in lists that are half full.
 const bytes_per_key = 1000
+
+// A current handle takes about 300 bytes, and its tables may be half full, and half dropped.
+const bytes_per_handle = 1200
 
 // For the spare nodes, and the smallest size of each table.
 const spare_bytes = 2000
@@ -59,5 +62,93 @@ test "a removed key's own bytes are freed at once, even if its node stays vacant
     people.remove("ann".repeat(10_000))
     expect people.group_of("bo")?.vacant_nodes() == 1
     expect_within_limit(people, start)
+  })
+}
+
+// Returns room for a test's own copies of the handles, so that they don't count as the package's.
+fn empty_handle_list() -> List<Handle> {
+  var handles = List<Handle>()
+  handles.reserve(peak)
+  handles
+}
+
+// Gives each of the keys below `peak` a handle, and then has key 0 absorb all the others.
+fn absorb_with_handles(edit numbers: Groups<Int>, edit handles: List<Handle>) {
+  for key in 0..peak { handles.push(numbers.handle_of(key)) }
+  for key in 1..peak { numbers.merge(0, key) }
+}
+
+fn singletons() -> Groups<Int> {
+  var numbers = Groups<Int>.new()
+  for key in 0..peak { numbers.add(key) }
+  numbers
+}
+
+// The keys all stay, so whatever is held beyond `start` is for handles.
+test "forgetting old handles gives their bytes back" {
+  is_one_by_one = each(true, false)
+  with_own_heap(() => {
+    var numbers = singletons(), handles = empty_handle_list()
+    start = bytes_held()
+    absorb_with_handles(edit numbers, edit handles)
+    if is_one_by_one {
+      for left in reverse 1..peak {
+        expect numbers.forget_handle(handles[left])
+        expect bytes_held() - start <= bytes_per_handle * left + spare_bytes
+      }
+    } else {
+      numbers.forget_old_handles()
+    }
+
+    expect bytes_held() - start <= bytes_per_handle + spare_bytes
+    expect numbers.group(handles[0])?.size() == peak and numbers.group(handles[1]) is none
+  })
+}
+
+test "a group that ends gives back the bytes of all its handles, while other groups keep theirs" {
+  is_ended_by_move = each(true, false)
+  with_own_heap(() => {
+    var handles = empty_handle_list()
+    start = bytes_held()
+    var numbers = singletons()
+    absorb_with_handles(edit numbers, edit handles)
+    numbers.add(-1)
+    survivor = numbers.handle_of(-1)
+    for key in 1..peak { numbers.remove(key) }
+    if is_ended_by_move { numbers.move(0, to: -1) } else { numbers.remove(0) }
+
+    expect bytes_held() - start
+      <= bytes_per_key * numbers.key_count() + bytes_per_handle + spare_bytes
+    expect numbers.group(handles[0]) is none and numbers.group(survivor) is not none
+  })
+}
+
+test "the bytes held follow the population down when every group has a handle" {
+  with_own_heap(() => {
+    start = bytes_held()
+    var numbers = singletons()
+    for key in 0..peak { _ = numbers.handle_of(key) }
+    for key in 0..peak {
+      numbers.remove(key)
+      expect bytes_held() - start
+        <= (bytes_per_key + bytes_per_handle) * numbers.key_count() + spare_bytes
+    }
+  })
+}
+
+test "a group can absorb others forever, if its caller forgets their handles" {
+  with_own_heap(() => {
+    start = bytes_held()
+    var numbers = Groups<Int>.new()
+    numbers.add(0)
+    _ = numbers.handle_of(0)
+    for key in 1..peak {
+      numbers.add(key)
+      absorbed = numbers.handle_of(key)
+      numbers.merge(0, key)
+      numbers.remove(key)
+      expect numbers.forget_handle(absorbed)
+      expect bytes_held() - start <= bytes_per_key + bytes_per_handle + spare_bytes
+    }
   })
 }
