@@ -1,0 +1,57 @@
+// Vacant nodes are tidied by the calls that pass them, long before their group needs a rebuild.
+import groups { Groups }
+
+const outsider = 8
+
+// Returns a group in which the way from key 7 to the root is 7, 6, a vacant node, 0. Nothing else
+// hangs from the vacant node, so a call frees it only if it shortens the whole way from 7.
+fn with_vacancy_above_seven() -> Groups<Int> {
+  var numbers = Groups<Int>.new()
+  for key in 0..=outsider { numbers.add(key) }
+  for half in [1, 2, 4] {
+    for first in 0..8 by 2 * half { numbers.merge(first, first + half) }
+  }
+
+  numbers.remove(5)
+  numbers.remove(4)
+  expect vacancies(numbers) == 1
+  numbers
+}
+
+fn vacancies(numbers: Groups<Int>) -> Size? { numbers.group_of(0)?.vacant_nodes() }
+
+test "a merge tidies the way from either key, even if they're already together" {
+  var numbers = with_vacancy_above_seven()
+  other = each(outsider, 1)
+  if each(true, false) { numbers.merge(7, other) } else { numbers.merge(other, 7) }
+  expect vacancies(numbers) == 0
+}
+
+test "a move tidies the way from either key, even if they're already together" {
+  var numbers = with_vacancy_above_seven()
+  other = each(outsider, 1)
+  if each(true, false) { numbers.move(7, to: other) } else { numbers.move(other, to: 7) }
+  expect vacancies(numbers) == 0
+}
+
+test "a key that's removed or split off tidies the way that it leaves" {
+  var numbers = with_vacancy_above_seven()
+  if each(true, false) { numbers.remove(7) } else { numbers.split_off(7) }
+  expect vacancies(numbers) == 0
+}
+
+test "asking for a handle tidies the way from the key, even if the group has one" {
+  var numbers = with_vacancy_above_seven()
+  if each(true, false) { _ = numbers.handle_of(0) }
+  _ = numbers.handle_of(7)
+  expect vacancies(numbers) == 0
+}
+
+// So the tests above can't pass by a rebuild of the whole group.
+test "a call leaves the vacant nodes that it doesn't pass" {
+  var numbers = with_vacancy_above_seven()
+  numbers.merge(3, outsider)
+  numbers.remove(1)
+  _ = numbers.handle_of(2)
+  expect vacancies(numbers) == 1
+}
