@@ -15,6 +15,24 @@ pub fn bytes_held() -> Int {
   memory_limit - (runtime.read(:memory_left) else panic("it's called under a memory limit"))
 }
 
+// How much work a call does, in the test runner's steps.
+pub fn steps_of<E>(work: fn() fails E) -> Int fails E {
+  start = steps_so_far()
+  work()
+  steps_so_far() - start
+}
+
+fn steps_so_far() -> Int {
+  runtime.read(:test_steps) else panic("a test counts its steps")
+}
+
+test "the meter sees the work that's done inside a Map" {
+  var squares = Map<Int, Int>()
+  for key in 0..2000 { squares[key] = key * key }
+  for key in 1000..2000 { squares.swap_remove(key) }
+  expect steps_of(() => squares.shrink_to_fit()) >= 1000
+}
+
 test "the meter sees a Map's spare room, until it's freed" {
   with_own_heap(() => {
     start = bytes_held()

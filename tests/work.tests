@@ -1,0 +1,98 @@
+// Storage could be kept small by rebuilding or shrinking on every call, and no answer would show
+// it. These tests see that a call's average work hardly grows with the collection.
+import groups { Groups }
+import ./meters { steps_of }
+
+// With 16 times the keys, logarithmic work for each grows by half, and linear work 16 times.
+fn expect_logarithmic<E>(steps_for: fn(Int) -> Int fails E) fails E {
+  (few, many) = (1 << 8, 1 << 12)
+  expect steps_for(many) / many <= 2 * steps_for(few) / few
+}
+
+fn singletons(count: Int) -> Groups<Int> {
+  var numbers = Groups<Int>.new()
+  for key in 0..count { numbers.add(key) }
+  numbers
+}
+
+type Shape = large_absorbs_small | small_absorbs_large | equal_halves
+
+fn merge_all(edit numbers: Groups<Int>, shape: Shape) {
+  count = numbers.key_count()
+  match shape {
+    :large_absorbs_small => for key in 1..count { numbers.merge(key - 1, key) }
+    :small_absorbs_large => for key in 1..count { numbers.merge(key, key - 1) }
+    :equal_halves => {
+      var half = 1
+      while half < count {
+        for first in 0..count by 2 * half { numbers.merge(first, first + half) }
+        half *= 2
+      }
+    }
+  }
+}
+
+fn one_group(count: Int, shape: Shape) -> Groups<Int> {
+  var numbers = singletons(count)
+  merge_all(edit numbers, shape)
+  numbers
+}
+
+test "merging stays cheap, even if every group has a handle" {
+  shape = each(Shape.all)
+  expect_logarithmic(count => {
+    var numbers = singletons(count)
+    for key in 0..count { _ = numbers.handle_of(key) }
+    steps_of(() => merge_all(edit numbers, shape))
+  })
+}
+
+test "reading stays cheap, although it shortens no path" {
+  shape = each(Shape.all)
+  expect_logarithmic(count => {
+    numbers = one_group(count, shape)
+    steps_of(() => for key in 0..count { expect numbers.group_of(key)?.oldest() == 0 })
+  })
+}
+
+test "emptying a group stays cheap, with its rebuilds and compactions" {
+  shape = each(Shape.all)
+  stride = each(1, 2)  // With 2, a tall tree loses its inner nodes first.
+  expect_logarithmic(count => {
+    var numbers = one_group(count, shape)
+    steps_of(
+      () => for first in 0..stride {
+        for key in first..count by stride { numbers.remove(key) }
+      }
+    )
+  })
+}
+
+test "correcting every key stays cheap" {
+  shape = each(Shape.all)
+  expect_logarithmic(count => {
+    var numbers = one_group(count, shape)
+    steps_of(
+      () => for key in 0..count {
+        if key % 2 == 0 { numbers.split_off(key) } else { numbers.move(key, to: 0) }
+      }
+    )
+  })
+}
+
+test "forgetting handles one by one stays cheap" {
+  expect_logarithmic(count => {
+    var numbers = singletons(count)
+    handles = List.filled_by(count, key => numbers.handle_of(key))
+    merge_all(edit numbers, :large_absorbs_small)
+    steps_of(() => for handle in handles { numbers.forget_handle(handle) })
+  })
+}
+
+test "ending groups that have handles stays cheap" {
+  expect_logarithmic(count => {
+    var numbers = singletons(count)
+    for key in 0..count { _ = numbers.handle_of(key) }
+    steps_of(() => for key in 0..count { numbers.remove(key) })
+  })
+}
