@@ -41,6 +41,7 @@ pub type Groups<K: Key + Copy + Owned> {
   claim every pub method {
     if (old self).is_compact() { @is_compact() }
   }
+  claim @directory.capacity() <= @stored_nodes()
   // No handle is ever issued again.
   claim every pub method { @handles.issued >= old @handles.issued }
 
@@ -99,6 +100,7 @@ pub fn Groups.group_of(self, key: K) -> Group<K>? {
 // Adds a key in a group of its own. Returns false, and changes nothing, if it's already there.
 pub fn Groups.add(edit self, key: K) -> ignorable Bool {
   claim result == not (old self).has(key) and @has(key)
+  claim @key_count() == (old self).key_count() + Int(result)
   claim result or @answers_like(old self)
   claim @treats_others_like(old self, key)
   claim if result { @is_alone(key) and @handle(key) is none }
@@ -131,6 +133,7 @@ pub fn Groups.merge(edit self, a: K, b: K) -> ignorable Bool fails UnknownKey {
 // Deletes a key, and leaves the rest of its group together. Returns false if it wasn't there.
 pub fn Groups.remove(edit self, key: K) -> ignorable Bool {
   claim result == (old self).has(key) and not @has(key)
+  claim @key_count() == (old self).key_count() - Int(result)
   claim @treats_others_like(old self, key)
 
   member = @directory.nodes.get(key) else return false

@@ -11,6 +11,9 @@ pub spec fn Directory.is_occupied(self, node: Node) -> Bool {
     and @nodes.value_at(position) == node
 }
 
+// How many nodes it has an entry for, including those that no key occupies.
+pub spec fn Directory.capacity(self) -> Int { @positions.size }
+
 pub fn Directory.new() -> Directory<K> { Directory { nodes: Map(), positions: [] } }
 
 pub fn Directory.key(self, node: Node) -> read K {
@@ -23,6 +26,7 @@ pub fn Directory.key(self, node: Node) -> read K {
 pub fn Directory.put(edit self, key: K, node: Node) {
   proved require not @is_occupied(node) or @nodes.get(key) == node
   claim @nodes.get(key) == node and @nodes.size == old @nodes.size + Int(not (old @nodes).has(key))
+  claim @capacity() == max((old self).capacity(), node + 1)
   claim every other: K { other == key or @nodes.get(other) == (old @nodes).get(other) }
   claim every other: Node {
     @is_occupied(other)
@@ -37,6 +41,7 @@ pub fn Directory.put(edit self, key: K, node: Node) {
 
 pub fn Directory.remove(edit self, key: K) {
   claim not @nodes.has(key) and @nodes.size == old @nodes.size - Int((old @nodes).has(key))
+  claim @capacity() == (old self).capacity()
   claim every other: K { other == key or @nodes.get(other) == (old @nodes).get(other) }
   claim every node: Node {
     @is_occupied(node) == ((old self).is_occupied(node) and (old @nodes).get(key) != node)
@@ -51,7 +56,7 @@ pub fn Directory.remove(edit self, key: K) {
 
 // Gives each key the node whose number is its position in `nodes`, and frees the spare room.
 pub fn Directory.renumber(edit self) {
-  claim @nodes.size == old @nodes.size
+  claim @nodes.size == old @nodes.size and @capacity() == @nodes.size
   claim every key: K { @nodes.get(key) == (old @nodes).position(key) }
   claim every node: Node { @is_occupied(node) == (node < @nodes.size) }
 

@@ -30,8 +30,11 @@ pub spec fn Handles.is_old(self, handle: Handle) -> Bool {
   @root(handle) is some(root) and @current(root) != handle
 }
 
+// The tables are shrunk before they've dropped more handles than they still have.
+pub spec fn Handles.is_valid(self) -> Bool { @is_indexed() and 0 <= @dropped <= @by_handle.size }
+
 // The two indexes agree with the lineages.
-pub spec fn Handles.is_valid(self) -> Bool {
+spec fn Handles.is_indexed(self) -> Bool {
   @has_sound_lineages()
     and (every id, lineage in @lineages { @by_root.get(lineage.root) == id })
     and every root, id in @by_root { @lineages.get(id)?.root == root }
@@ -240,6 +243,7 @@ fn Handles.join_lineages(edit self, keeper: LineageId, absorbed: LineageId) -> L
     and @lineages.has(keeper)
     and @lineages.has(absorbed)
   claim @has_sound_lineages() and @issued == old @issued and identical(@by_root, old @by_root)
+  claim @dropped == old @dropped and @by_handle.size == old @by_handle.size
   claim result == keeper or result == absorbed
   claim @lineages.has(keeper) == (result == keeper)
     and @lineages.has(absorbed) == (result == absorbed)
@@ -262,6 +266,7 @@ fn Handles.join_lineages(edit self, keeper: LineageId, absorbed: LineageId) -> L
   @lineages[larger].current = @lineages[keeper].current
   moved = @take_lineage(smaller)
   for handle in moved.handles {
+    invariant @by_handle.size == old @by_handle.size
     invariant every other: Handle {
       @by_handle.get(other)
         == if moved.handles.has(other) and not _rest.has(other) {
@@ -284,8 +289,8 @@ fn Handles.take_lineage(edit self, id: LineageId) -> Lineage {
 
 // A table keeps the room of what's removed from it. Shrinking them all takes time for each handle
 // that's left, so it waits until more than that many have been dropped.
-fn Handles.note_dropped(edit self, count: Int) {
-  proved require @is_valid()
+fn Handles.note_dropped(edit self, count: Size) {
+  proved require @is_indexed() and @dropped >= 0
   claim @is_valid() and @issued == old @issued
   claim every handle: Handle { @root(handle) == (old self).root(handle) }
   claim every root: Node { @current(root) == (old self).current(root) }

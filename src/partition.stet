@@ -11,6 +11,8 @@ pub type Partition { pub readonly forest: Forest, pub readonly rosters: Rosters 
   }
   // No group has more vacant nodes than members.
   claim @forest.is_lean()
+  // So a limit on the forest's storage is one on the rosters' too.
+  claim @rosters.capacity() == @forest.capacity()
 
 // The root of a member's group, or none if the node isn't a member.
 pub spec fn Partition.home(self, node: Int) -> Node? { @forest.home(node) }
