@@ -121,6 +121,7 @@ pub fn Groups.merge(edit self, a: K, b: K) -> ignorable Bool fails UnknownKey {
   claim fails == not ((old self).has(a) and (old self).has(b))
   claim if succeeds { result == not (old self).together(a, b) }
   claim if succeeds and result { @is_merge_of(old self, a, b) } else { @answers_like(old self) }
+  claim if succeeds { @has_tidied(old self, a) and @has_tidied(old self, b) }
 
   (node_a, node_b) = (@node(a), @node(b))
   keeper = @partition.find_and_tidy(node_a)
@@ -167,6 +168,10 @@ pub fn Groups.move(edit self, key: K, to: K) -> ignorable Bool fails UnknownKey 
   }
 
   claim (succeeds and result) or @answers_like(old self)
+  claim if succeeds {
+    @has_tidied(old self, to) and (result or @has_tidied(old self, key))
+  }
+
   claim @treats_others_like(old self, key) and @born(key) == (old self).born(key)
 
   (member, host) = (@node(key), @node(to))
@@ -193,6 +198,7 @@ pub fn Groups.move(edit self, key: K, to: K) -> ignorable Bool fails UnknownKey 
 pub fn Groups.handle_of(edit self, key: K) -> Handle fails UnknownKey {
   claim fails == not (old self).has(key)
   claim if succeeds { @handle(key) == result and @leads_to(result, key) }
+  claim if succeeds { @has_tidied(old self, key) }
   claim if succeeds and (old self).handle(key) is none {
     @has_just_issued(old self, result)
   } else {
@@ -298,6 +304,8 @@ fn Groups.join(edit self, keeper: Node, absorbed: Node) {
     and @partition.has_group(keeper)
     and @partition.has_group(absorbed)
   claim @has_keys_of(old self) and @has_storage_of(old self)
+  claim identical(@directory, old @directory)
+  claim @partition.forest.keeps_shortcuts_of(old @partition.forest)
   claim every a: K {
     every b: K {
       @together(a, b) == is_joined((old self).root(a), (old self).root(b), keeper, absorbed)
@@ -333,6 +341,7 @@ fn leave(edit partition: Partition, edit handles: Handles, member: Node, root: N
 
   claim handles.is_valid() and handles.issued == old handles.issued
   claim partition.is_without(old partition, member)
+  claim partition.forest.keeps_shortcuts_of(old partition.forest)
   claim every node: Node {
     if partition.home(node) is some(home) { handles.current(home) == (old handles).current(home) }
   }
@@ -361,6 +370,9 @@ fn Groups.isolate(edit self, key: K, member: Node, root: Node) -> Node {
   }
 
   claim @treats_others_like(old self, key)
+  claim every other: K {
+    if other != key and (old self).has_tidied(old self, other) { @has_tidied(old self, other) }
+  }
 
   birth = @partition.rosters.birth(member)
   leave(edit @partition, edit @handles, member, root)

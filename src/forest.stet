@@ -55,6 +55,20 @@ pub spec fn is_one_to_one(new_roots: [Node?]) -> Bool {
   }
 }
 
+// The way from a node to this root is at most one link.
+pub spec fn Forest.hangs_from(self, node: Node, root: Node) -> Bool {
+  node < @slots.size and (node == root or @slots[node].parent == root)
+}
+
+// Each member that hung from its root still hangs from that node, unless it has left.
+pub spec fn Forest.keeps_shortcuts_of(self, before: Forest) -> Bool {
+  every node: Node {
+    if before.home(node) is some(root) and before.hangs_from(node, root) {
+      @home(node) is none or @hangs_from(node, root)
+    }
+  }
+}
+
 // The trees have the same members as before, and no more vacant nodes.
 pub spec fn Forest.is_tidied_from(self, before: Forest) -> Bool {
   @slots.size == before.slots.size
@@ -99,6 +113,7 @@ pub fn Forest.find(self, node: Node) -> Node {
 pub fn Forest.find_and_tidy(edit self, member: Node) -> Node {
   proved require @is_valid() and @home(member) is not none
   claim @is_valid() and @is_tidied_from(old self) and @home(member) == result
+  claim @hangs_from(member, result) and @keeps_shortcuts_of(old self)
 
   root = @find(member)
   @tidy_path(member, root)
@@ -108,7 +123,7 @@ pub fn Forest.find_and_tidy(edit self, member: Node) -> Node {
 // Adds a member in a tree of its own.
 pub fn Forest.add(edit self) -> Node {
   proved require @is_valid()
-  claim @is_valid()
+  claim @is_valid() and @keeps_shortcuts_of(old self)
   claim (old self).home(result) is none and @home(result) == result
   claim every node: Node { (old self).home(node) != result }
   claim every node: Node { node == result or @home(node) == (old self).home(node) }
@@ -142,7 +157,7 @@ pub fn Forest.add(edit self) -> Node {
 pub fn Forest.merge(edit self, a: Node, b: Node) -> Node {
   proved require @is_valid() and a != b and @members_in(a) > 0 and @members_in(b) > 0
   claim @is_valid() and @capacity() == (old self).capacity()
-  claim result == a or result == b
+  claim (result == a or result == b) and @keeps_shortcuts_of(old self)
   claim every node: Node { @home(node) == merged((old self).home(node), a, b, result) }
   claim if (old self).is_lean() { @is_lean() }
   claim @population() == (old self).population()
@@ -168,6 +183,7 @@ pub fn Forest.vacate(edit self, member: Node, root: Node) {
   proved require @is_valid() and @home(member) == root
   claim @is_valid() and @capacity() == (old self).capacity()
   claim @home(member) is none and @population() == (old self).population() - 1
+  claim @keeps_shortcuts_of(old self)
   claim every node: Node { node == member or @home(node) == (old self).home(node) }
   claim every other: Node {
     other == root or @members_in(other) == (old self).members_in(other)
@@ -188,10 +204,10 @@ pub fn Forest.vacate(edit self, member: Node, root: Node) {
 pub fn Forest.rebuild(edit self, root: Node, members: [Node]) {
   proved require @is_valid() and every node: Node { members.has(node) == (@home(node) == root) }
   claim @is_valid() and @is_tidied_from(old self)
-  claim @vacant_in(root) <= 1
+  claim @vacant_in(root) <= 1 and @keeps_shortcuts_of(old self)
 
   for at, member in members {
-    invariant @is_valid() and @is_tidied_from(old self)
+    invariant @is_valid() and @is_tidied_from(old self) and @keeps_shortcuts_of(old self)
     invariant every i in 0..at { @is_near_root(members[i], root) }
 
     @tidy_path(member, root)
@@ -206,7 +222,7 @@ fn Forest.tidy_path(edit self, start: Node, root: Node) {
   proved require @is_sound() and @is_tidy_except(start, root)
   proved require start < @slots.size and tree_of(@roles[start]) == root
   claim @is_valid() and @is_tidied_from(old self)
-  claim @is_near_root(start, root)
+  claim @is_near_root(start, root) and @keeps_shortcuts_of(old self)
   claim every node: Node {
     if (old self).is_near_root(node, root) { @is_near_root(node, root) }
   }
@@ -216,6 +232,7 @@ fn Forest.tidy_path(edit self, start: Node, root: Node) {
     invariant @is_sound() and @is_tidy_except(at, root) and @is_tidied_from(old self)
     invariant at < @slots.size and tree_of(@roles[at]) == root
     invariant at == start or @is_near_root(start, root)
+    invariant @keeps_shortcuts_of(old self)
 
     if @is_vacant_leaf(at) { @release(at, root) } else if parent != root { @lift(at, parent, root) }
 
@@ -236,7 +253,7 @@ fn Forest.lift(edit self, node: Node, parent: Node, root: Node) {
     and not @is_vacant_leaf(node)
   claim @is_sound() and @is_tidy_except(parent, root) and @is_tidied_from(old self)
   claim @roles == old @roles
-  claim @is_near_root(node, root)
+  claim @is_near_root(node, root) and @keeps_shortcuts_of(old self)
   claim every other: Node {
     if (old self).is_near_root(other, root) { @is_near_root(other, root) }
   }
@@ -254,7 +271,7 @@ fn Forest.release(edit self, leaf: Node, root: Node) {
     and @is_tidy_except((old @slots)[leaf].parent else root, root)
     and @is_tidied_from(old self)
   claim @roles == (old @roles).with_item_at(leaf, :free)
-  claim @is_near_root(leaf, root)
+  claim @is_near_root(leaf, root) and @keeps_shortcuts_of(old self)
   claim every other: Node {
     if (old self).is_near_root(other, root) { @is_near_root(other, root) }
   }

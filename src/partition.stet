@@ -34,6 +34,7 @@ pub fn Partition.find_and_tidy(edit self, member: Node) -> Node {
   proved require @home(member) is not none
   claim @home(member) == result
   claim @forest.is_tidied_from(old @forest) and identical(@rosters, old @rosters)
+  claim @forest.hangs_from(member, result) and @forest.keeps_shortcuts_of(old @forest)
 
   @forest.find_and_tidy(member)
 }
@@ -42,6 +43,7 @@ pub fn Partition.find_and_tidy(edit self, member: Node) -> Node {
 pub fn Partition.add(edit self, birth: Birth) -> Node {
   claim (old self).home(result) is none and every node: Node { (old self).home(node) != result }
   claim @home(result) == result and @born(result) == birth
+  claim @forest.keeps_shortcuts_of(old @forest)
   claim every node: Node { node == result or @home(node) == (old self).home(node) }
   claim every node: Node { node == result or @born(node) == (old self).born(node) }
   claim every root: Node {
@@ -67,6 +69,7 @@ pub fn Partition.add(edit self, birth: Birth) -> Node {
 pub fn Partition.merge(edit self, a: Node, b: Node) -> Node {
   proved require a != b and @has_group(a) and @has_group(b)
   claim (result == a or result == b) and @has_group(result)
+  claim @forest.keeps_shortcuts_of(old @forest)
   claim every node: Node { @home(node) == merged((old self).home(node), a, b, result) }
   claim every node: Node { @born(node) == (old self).born(node) }
   claim every other: Node {
@@ -86,7 +89,7 @@ pub fn Partition.merge(edit self, a: Node, b: Node) -> Node {
 // for it.
 pub fn Partition.remove(edit self, member: Node, root: Node) {
   proved require @home(member) == root
-  claim @is_without(old self, member)
+  claim @is_without(old self, member) and @forest.keeps_shortcuts_of(old @forest)
   claim every other: Node {
     other == root or @has_group(other) == (old self).has_group(other)
   }

@@ -105,6 +105,13 @@ pub spec fn Groups.has_just_issued(self, before: Groups<K>, handle: Handle) -> B
     and every other: Handle { other == handle or @leads_like(before, other) }
 }
 
+// The key hangs straight from the root that its group had, so no vacant node is left between them.
+pub spec fn Groups.has_tidied(self, before: Groups<K>, key: K) -> Bool {
+  @directory.nodes.get(key) is some(node)
+    and before.root(key) is some(root)
+    and @partition.forest.hangs_from(node, root)
+}
+
 spec fn Groups.has_storage_of(self, before: Groups<K>) -> Bool {
   @stored_nodes() == before.stored_nodes() and @handles.issued == before.handles.issued
 }
