@@ -61,6 +61,7 @@ UnknownKey is Shown {
 }
 
 pub fn Groups.new() -> Groups<K> {
+  claim terminates
   claim result.key_count() == 0 and result.is_compact()
 
   Groups {
@@ -71,16 +72,29 @@ pub fn Groups.new() -> Groups<K> {
   }
 }
 
-pub fn Groups.key_count(self) -> Size { @directory.nodes.size }
+pub fn Groups.key_count(self) -> Size {
+  claim terminates
+
+  @directory.nodes.size
+}
 
 // How many nodes the collection stores, whether they're occupied, vacant or free. It's for
 // monitoring.
-pub fn Groups.stored_nodes(self) -> Size { @partition.forest.capacity() }
+pub fn Groups.stored_nodes(self) -> Size {
+  claim terminates
 
-pub fn Groups.has(self, key: K) -> Bool { @directory.nodes.has(key) }
+  @partition.forest.capacity()
+}
+
+pub fn Groups.has(self, key: K) -> Bool {
+  claim terminates
+
+  @directory.nodes.has(key)
+}
 
 // Whether both keys are in one group. An unknown key is together with nothing, not even itself.
 pub fn Groups.are_together(self, a: K, b: K) -> Bool {
+  claim terminates
   claim result == @together(a, b)
 
   @find(a) is some(root) and @find(b) == root
@@ -88,6 +102,7 @@ pub fn Groups.are_together(self, a: K, b: K) -> Bool {
 
 pub fn Groups.group_of(self, key: K) -> Group<K>? {
   from self
+  claim terminates
   claim (result is not none) == @has(key)
   claim if result is some(group) {
     identical(group.groups, self)
@@ -99,6 +114,7 @@ pub fn Groups.group_of(self, key: K) -> Group<K>? {
 
 // Adds a key in a group of its own. Returns false, and changes nothing, if it's already there.
 pub fn Groups.add(edit self, key: K) -> ignorable Bool {
+  claim terminates
   claim result == not (old self).has(key) and @has(key)
   claim @key_count() == (old self).key_count() + Int(result)
   claim result or @answers_like(old self)
@@ -118,6 +134,7 @@ pub fn Groups.add(edit self, key: K) -> ignorable Bool {
 
 // Has the first key's group absorb the second's. Returns false if they were already together.
 pub fn Groups.merge(edit self, a: K, b: K) -> ignorable Bool fails UnknownKey {
+  claim terminates
   claim fails == not ((old self).has(a) and (old self).has(b))
   claim if succeeds { result == not (old self).together(a, b) }
   claim if succeeds and result { @is_merge_of(old self, a, b) } else { @answers_like(old self) }
@@ -133,6 +150,7 @@ pub fn Groups.merge(edit self, a: K, b: K) -> ignorable Bool fails UnknownKey {
 
 // Deletes a key, and leaves the rest of its group together. Returns false if it wasn't there.
 pub fn Groups.remove(edit self, key: K) -> ignorable Bool {
+  claim terminates
   claim result == (old self).has(key) and not @has(key)
   claim @key_count() == (old self).key_count() - Int(result)
   claim @treats_others_like(old self, key)
@@ -147,6 +165,7 @@ pub fn Groups.remove(edit self, key: K) -> ignorable Bool {
 
 // Puts a key in a group of its own. Returns false if it was already alone.
 pub fn Groups.split_off(edit self, key: K) -> ignorable Bool fails UnknownKey {
+  claim terminates
   claim fails == not (old self).has(key)
   claim if succeeds { result == not (old self).is_alone(key) and @is_alone(key) }
   claim if succeeds and result { @handle(key) is none } else { @answers_like(old self) }
@@ -162,6 +181,7 @@ pub fn Groups.split_off(edit self, key: K) -> ignorable Bool fails UnknownKey {
 
 // Moves one key into the group of another. Returns false if they were already together.
 pub fn Groups.move(edit self, key: K, to: K) -> ignorable Bool fails UnknownKey {
+  claim terminates
   claim fails == not ((old self).has(key) and (old self).has(to))
   claim if succeeds {
     result == not (old self).together(key, to) and @together(key, to)
@@ -196,6 +216,7 @@ pub fn Groups.move(edit self, key: K, to: K) -> ignorable Bool fails UnknownKey 
 // Returns the current handle of a key's group. It stays the same until that group is absorbed or
 // loses its last member. A group only gets a handle when it's first asked for one.
 pub fn Groups.handle_of(edit self, key: K) -> Handle fails UnknownKey {
+  claim terminates
   claim fails == not (old self).has(key)
   claim if succeeds { @handle(key) == result and @leads_to(result, key) }
   claim if succeeds { @has_tidied(old self, key) }
@@ -211,6 +232,7 @@ pub fn Groups.handle_of(edit self, key: K) -> Handle fails UnknownKey {
 
 // Returns a handle's group, or the one that absorbed it. It's none once that group has ended.
 pub fn Groups.group(self, handle: Handle) -> Group<K>? {
+  claim terminates
   claim if result is some(group) {
     identical(group.groups, self) and every key: K { group.includes(key) == @leads_to(handle, key) }
   } else {
@@ -223,6 +245,7 @@ pub fn Groups.group(self, handle: Handle) -> Group<K>? {
 // Returns the current handle of the group that a handle leads to. Two handles lead to the same
 // group exactly when they have the same current one.
 pub fn Groups.current_handle(self, handle: Handle) -> Handle? {
+  claim terminates
   claim every key: K {
     @leads_to(handle, key) == (result is not none and result == @handle(key))
   }
@@ -233,6 +256,7 @@ pub fn Groups.current_handle(self, handle: Handle) -> Handle? {
 // Frees the record of an old handle, which then leads nowhere. Returns false, and changes nothing,
 // if the handle is current or already leads nowhere.
 pub fn Groups.forget_handle(edit self, handle: Handle) -> ignorable Bool {
+  claim terminates
   claim result == (old @handles).is_old(handle)
   claim @has_groups_of(old self) and every key: K { @handle(key) == (old self).handle(key) }
   claim every other: Handle {
@@ -244,6 +268,7 @@ pub fn Groups.forget_handle(edit self, handle: Handle) -> ignorable Bool {
 
 // Forgets all the old handles, and keeps the current ones.
 pub fn Groups.forget_old_handles(edit self) {
+  claim terminates
   claim @has_groups_of(old self) and every key: K { @handle(key) == (old self).handle(key) }
   claim every handle: Handle {
     if (old @handles).is_old(handle) {
@@ -256,10 +281,15 @@ pub fn Groups.forget_old_handles(edit self) {
   @handles.forget_old()
 }
 
-pub fn Group.size(self) -> Size { @groups.partition.forest.member_count(@root) }
+pub fn Group.size(self) -> Size {
+  claim terminates
+
+  @groups.partition.forest.member_count(@root)
+}
 
 // Returns the member that was added to the collection first.
 pub fn Group.oldest(self) -> K {
+  claim terminates
   claim @includes(result)
   claim every key: K {
     if @includes(key) { @groups.born(result) <= @groups.born(key) }
@@ -270,6 +300,7 @@ pub fn Group.oldest(self) -> K {
 
 // Returns the members, oldest first.
 pub fn Group.members(self) -> List<K> {
+  claim terminates
   claim every key: K { result.has(key) == @includes(key) }
   claim result.all_distinct(key => key) and result.size == @size()
   claim every i in 1..result.size { @groups.born(result[i - 1]) <= @groups.born(result[i]) }
@@ -284,6 +315,7 @@ pub fn Group.members(self) -> List<K> {
 // How many vacant nodes the group holds, which is never more than its size. It's for monitoring,
 // and is the one answer that tidying and rebuilding change.
 pub fn Group.vacant_nodes(self) -> Size {
+  claim terminates
   claim result <= @size()
 
   @groups.partition.forest.vacant_count(@root)

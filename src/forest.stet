@@ -102,6 +102,7 @@ pub fn Forest.find(self, node: Node) -> Node {
   var at = node
   while @slots[at].parent is some(parent) {
     invariant at < @slots.size and tree_of(@roles[at]) == @home(node)
+    decreases u8.max_value() - @slots[at].rank
 
     at = parent
   }
@@ -233,6 +234,7 @@ fn Forest.tidy_path(edit self, start: Node, root: Node) {
     invariant at < @slots.size and tree_of(@roles[at]) == root
     invariant at == start or @is_near_root(start, root)
     invariant @keeps_shortcuts_of(old self)
+    decreases u8.max_value() - @slots[at].rank
 
     if @is_vacant_leaf(at) { @release(at, root) } else if parent != root { @lift(at, parent, root) }
 

@@ -79,6 +79,10 @@ pub fn Rosters.members(self, root: Node) -> List<Node> {
         == (@tops[root] == node or (@parent(node) is some(parent) and found[..visited].has(parent)))
     }
 
+    decreases (1 << 32) - visited
+
+    proof distinct_nodes_are_few(found)
+
     @list_children(found[visited], edit found)
     visited += 1
   }
@@ -107,6 +111,10 @@ fn Rosters.list_children(self, parent: Node, edit found: List<Node>) {
       found.has(node)
         == ((old found).has(node) or (@parent(node) == parent and not @leads_to(next, node)))
     }
+
+    decreases (1 << 32) - found.size
+
+    proof distinct_nodes_are_few(found)
 
     found.push(child)
     next = @entries[child].next
@@ -189,7 +197,9 @@ fn Rosters.meld_children(edit self, member: Node) -> Node? {
 
     invariant pairs.all_distinct(node => node)
       and every node in pairs { (old self).parent(node) == member }
+    decreases (1 << 32) - pairs.size
 
+    proof distinct_nodes_are_few(pairs)
     second = @detach_first_child(member)
     pairs.push(if second is some(other) { @meld(first, other) } else { first })
   }

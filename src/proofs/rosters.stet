@@ -128,3 +128,12 @@ proof fn descendants_cover_roster(rosters: Rosters, root: Node, found: [Node], m
     descendants_cover_roster(rosters, root, found, parent)
   }
 }
+
+// So a loop that lists another node each time around has to end.
+proof fn distinct_nodes_are_few(nodes: [Node]) {
+  require nodes.all_distinct(node => node)
+
+  claim nodes.size <= 1 << 32
+
+  pigeonhole_in_range(nodes, node => Int(node), 0, 1 << 32)
+}
