@@ -5,6 +5,7 @@ pub module
 import ./src/directory { Directory }
 import ./src/forest { Node, merged }
 import ./src/handles { Handles }
+import ./src/limits { new_node, next_rank, next_serial }
 import ./src/partition { Partition }
 import ./src/rosters { Birth }
 
@@ -62,6 +63,7 @@ UnknownKey is Shown {
 
 pub fn Groups.new() -> Groups<K> {
   claim terminates
+  claim never panics
   claim result.key_count() == 0 and result.is_compact()
 
   Groups {
@@ -74,6 +76,7 @@ pub fn Groups.new() -> Groups<K> {
 
 pub fn Groups.key_count(self) -> Size {
   claim terminates
+  claim never panics
 
   @directory.nodes.size
 }
@@ -82,12 +85,14 @@ pub fn Groups.key_count(self) -> Size {
 // monitoring.
 pub fn Groups.stored_nodes(self) -> Size {
   claim terminates
+  claim never panics
 
   @partition.forest.capacity()
 }
 
 pub fn Groups.has(self, key: K) -> Bool {
   claim terminates
+  claim never panics
 
   @directory.nodes.has(key)
 }
@@ -95,6 +100,7 @@ pub fn Groups.has(self, key: K) -> Bool {
 // Whether both keys are in one group. An unknown key is together with nothing, not even itself.
 pub fn Groups.are_together(self, a: K, b: K) -> Bool {
   claim terminates
+  claim never panics
   claim result == @together(a, b)
 
   @find(a) is some(root) and @find(b) == root
@@ -103,6 +109,7 @@ pub fn Groups.are_together(self, a: K, b: K) -> Bool {
 pub fn Groups.group_of(self, key: K) -> Group<K>? {
   from self
   claim terminates
+  claim never panics
   claim (result is not none) == @has(key)
   claim if result is some(group) {
     identical(group.groups, self)
@@ -115,6 +122,7 @@ pub fn Groups.group_of(self, key: K) -> Group<K>? {
 // Adds a key in a group of its own. Returns false, and changes nothing, if it's already there.
 pub fn Groups.add(edit self, key: K) -> ignorable Bool {
   claim terminates
+  claim never panics except [new_node, next_serial]
   claim result == not (old self).has(key) and @has(key)
   claim @key_count() == (old self).key_count() + Int(result)
   claim result or @answers_like(old self)
@@ -128,13 +136,14 @@ pub fn Groups.add(edit self, key: K) -> ignorable Bool {
 
   if @has(key) { return false }
   @directory.put(key, @partition.add(@next_birth))
-  @next_birth += 1
+  @next_birth = next_serial(@next_birth)
   true
 }
 
 // Has the first key's group absorb the second's. Returns false if they were already together.
 pub fn Groups.merge(edit self, a: K, b: K) -> ignorable Bool fails UnknownKey {
   claim terminates
+  claim never panics except [next_rank]
   claim fails == not ((old self).has(a) and (old self).has(b))
   claim if succeeds { result == not (old self).together(a, b) }
   claim if succeeds and result { @is_merge_of(old self, a, b) } else { @answers_like(old self) }
@@ -151,6 +160,7 @@ pub fn Groups.merge(edit self, a: K, b: K) -> ignorable Bool fails UnknownKey {
 // Deletes a key, and leaves the rest of its group together. Returns false if it wasn't there.
 pub fn Groups.remove(edit self, key: K) -> ignorable Bool {
   claim terminates
+  claim never panics except [new_node, next_rank]
   claim result == (old self).has(key) and not @has(key)
   claim @key_count() == (old self).key_count() - Int(result)
   claim @treats_others_like(old self, key)
@@ -166,6 +176,7 @@ pub fn Groups.remove(edit self, key: K) -> ignorable Bool {
 // Puts a key in a group of its own. Returns false if it was already alone.
 pub fn Groups.split_off(edit self, key: K) -> ignorable Bool fails UnknownKey {
   claim terminates
+  claim never panics except [new_node]
   claim fails == not (old self).has(key)
   claim if succeeds { result == not (old self).is_alone(key) and @is_alone(key) }
   claim if succeeds and result { @handle(key) is none } else { @answers_like(old self) }
@@ -182,6 +193,7 @@ pub fn Groups.split_off(edit self, key: K) -> ignorable Bool fails UnknownKey {
 // Moves one key into the group of another. Returns false if they were already together.
 pub fn Groups.move(edit self, key: K, to: K) -> ignorable Bool fails UnknownKey {
   claim terminates
+  claim never panics except [new_node, next_rank]
   claim fails == not ((old self).has(key) and (old self).has(to))
   claim if succeeds {
     result == not (old self).together(key, to) and @together(key, to)
@@ -197,6 +209,9 @@ pub fn Groups.move(edit self, key: K, to: K) -> ignorable Bool fails UnknownKey 
   (member, host) = (@node(key), @node(to))
   source = @partition.find_and_tidy(member)
   target = @partition.find_and_tidy(host)
+
+  // Tidying changed no answer.
+  prove @answers_like(old self)
   if source == target { return false }
 
   // No step disturbs another key. Saying so for each one keeps the proof quick.
@@ -217,6 +232,7 @@ pub fn Groups.move(edit self, key: K, to: K) -> ignorable Bool fails UnknownKey 
 // loses its last member. A group only gets a handle when it's first asked for one.
 pub fn Groups.handle_of(edit self, key: K) -> Handle fails UnknownKey {
   claim terminates
+  claim never panics except [next_serial]
   claim fails == not (old self).has(key)
   claim if succeeds { @handle(key) == result and @leads_to(result, key) }
   claim if succeeds { @has_tidied(old self, key) }
@@ -233,6 +249,7 @@ pub fn Groups.handle_of(edit self, key: K) -> Handle fails UnknownKey {
 // Returns a handle's group, or the one that absorbed it. It's none once that group has ended.
 pub fn Groups.group(self, handle: Handle) -> Group<K>? {
   claim terminates
+  claim never panics
   claim if result is some(group) {
     identical(group.groups, self) and every key: K { group.includes(key) == @leads_to(handle, key) }
   } else {
@@ -246,6 +263,7 @@ pub fn Groups.group(self, handle: Handle) -> Group<K>? {
 // group exactly when they have the same current one.
 pub fn Groups.current_handle(self, handle: Handle) -> Handle? {
   claim terminates
+  claim never panics
   claim every key: K {
     @leads_to(handle, key) == (result is not none and result == @handle(key))
   }
@@ -257,6 +275,7 @@ pub fn Groups.current_handle(self, handle: Handle) -> Handle? {
 // if the handle is current or already leads nowhere.
 pub fn Groups.forget_handle(edit self, handle: Handle) -> ignorable Bool {
   claim terminates
+  claim never panics
   claim result == (old @handles).is_old(handle)
   claim @has_groups_of(old self) and every key: K { @handle(key) == (old self).handle(key) }
   claim every other: Handle {
@@ -269,6 +288,7 @@ pub fn Groups.forget_handle(edit self, handle: Handle) -> ignorable Bool {
 // Forgets all the old handles, and keeps the current ones.
 pub fn Groups.forget_old_handles(edit self) {
   claim terminates
+  claim never panics
   claim @has_groups_of(old self) and every key: K { @handle(key) == (old self).handle(key) }
   claim every handle: Handle {
     if (old @handles).is_old(handle) {
@@ -283,6 +303,7 @@ pub fn Groups.forget_old_handles(edit self) {
 
 pub fn Group.size(self) -> Size {
   claim terminates
+  claim never panics
 
   @groups.partition.forest.member_count(@root)
 }
@@ -290,6 +311,7 @@ pub fn Group.size(self) -> Size {
 // Returns the member that was added to the collection first.
 pub fn Group.oldest(self) -> K {
   claim terminates
+  claim never panics
   claim @includes(result)
   claim every key: K {
     if @includes(key) { @groups.born(result) <= @groups.born(key) }
@@ -301,6 +323,7 @@ pub fn Group.oldest(self) -> K {
 // Returns the members, oldest first.
 pub fn Group.members(self) -> List<K> {
   claim terminates
+  claim never panics
   claim every key: K { result.has(key) == @includes(key) }
   claim result.all_distinct(key => key) and result.size == @size()
   claim every i in 1..result.size { @groups.born(result[i - 1]) <= @groups.born(result[i]) }
@@ -309,6 +332,7 @@ pub fn Group.members(self) -> List<K> {
   var members = rosters.members(@root)
   proof forest.member_count_is_list_size(@groups.partition.forest, @root, members)
   members.sort_by_int(member => rosters.birth(member))
+  prove every member in members { @groups.directory.is_occupied(member) }
   members.map(member => copy @groups.directory.key(member))
 }
 
@@ -316,6 +340,7 @@ pub fn Group.members(self) -> List<K> {
 // and is the one answer that tidying and rebuilding change.
 pub fn Group.vacant_nodes(self) -> Size {
   claim terminates
+  claim never panics
   claim result <= @size()
 
   @groups.partition.forest.vacant_count(@root)

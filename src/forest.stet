@@ -2,6 +2,7 @@
 //
 // A member that leaves can't take its node along while other nodes reach the root through it. That
 // node stays as a vacant one, and is freed as soon as its last child has gone.
+import ./limits { new_node, next_rank }
 
 part proofs/forest
 
@@ -148,7 +149,7 @@ pub fn Forest.add(edit self) -> Node {
     return node
   }
 
-  node = u32.of(@slots.size) else panic("a forest has at most 2^32 nodes")
+  node = new_node(@slots.size)
   @slots.push(slot)
   @roles = proof_only(@roles + [Role.member(node)])
   node
@@ -169,12 +170,12 @@ pub fn Forest.merge(edit self, a: Node, b: Node) -> Node {
   }
 
   (root, child) = if @slots[a].rank >= @slots[b].rank { (a, b) } else { (b, a) }
-  if @slots[root].rank == @slots[child].rank { @slots[root].rank += 1 }
+  if @slots[root].rank == @slots[child].rank { @slots[root].rank = next_rank(@slots[root].rank) }
   @slots[child].parent = root
   @slots[root].children += 1
+  proof rerooting_adds_counts(@roles, child, root)
   @slots[root].members += replace(edit @slots[child].members, 0)
   @slots[root].vacant += replace(edit @slots[child].vacant, 0)
-  proof rerooting_adds_counts(@roles, child, root)
   @roles = proof_only(rerooted(@roles, child, root))
   root
 }
@@ -194,10 +195,11 @@ pub fn Forest.vacate(edit self, member: Node, root: Node) {
     other == root or @vacant_in(other) <= (old self).vacant_in(other)
   }
 
+  @roles = proof_only(@roles.with_item_at(member, :vacant(root)))
+  prove @vacant_in(root) == @slots[root].vacant + 1
   @slots[member].is_occupied = false
   @slots[root].members -= 1
   @slots[root].vacant += 1
-  @roles = proof_only(@roles.with_item_at(member, :vacant(root)))
   @tidy_path(member, root)
 }
 

@@ -2,6 +2,7 @@
 //
 // A group has no record here until it's asked for a handle, so merges alone never make this grow.
 import ./forest { Node, is_one_to_one, merged }
+import ./limits { next_serial }
 
 // No number is issued twice, so a dead handle can't come to lead to another group.
 pub type Handle { number: Int }
@@ -83,7 +84,7 @@ pub fn Handles.current_or_issue(edit self, root: Node) -> Handle {
 
   if @current(root) is some(current) { return current }
   id = @issued
-  @issued += 1
+  @issued = next_serial(id)
   handle = Handle { number: id }
   @lineages[id] = Lineage { root, current: handle, handles: Set.of([handle]) }
   @by_handle[handle] = id
@@ -148,6 +149,10 @@ pub fn Handles.end_group(edit self, root: Node) {
 // Records that every group has a new root, which is listed at its old one.
 pub fn Handles.renumber(edit self, new_roots: [Node?]) {
   proved require @is_valid() and is_one_to_one(new_roots)
+  proved require every handle: Handle {
+    if @root(handle) is some(root) { root < new_roots.size and new_roots[root] is not none }
+  }
+
   claim @is_valid() and @issued == old @issued
   claim every handle: Handle {
     if (old self).root(handle) is some(root) {

@@ -36,6 +36,10 @@ pub spec fn Rosters.born(self, node: Int) -> Int {
   if 0 <= node < @entries.size { @entries[node].birth } else { 0 }
 }
 
+pub spec fn Rosters.has_members(self, root: Node) -> Bool {
+  any node: Node { @home(node) == root }
+}
+
 pub spec fn Rosters.capacity(self) -> Int { @entries.size }
 
 pub fn Rosters.new() -> Rosters {
@@ -48,7 +52,7 @@ pub fn Rosters.new() -> Rosters {
 pub fn Rosters.birth(self, member: Node) -> Birth { @entries[member].birth }
 
 pub fn Rosters.oldest(self, root: Node) -> Node {
-  proved require @is_valid()
+  proved require @is_valid() and @has_members(root)
   claim @home(result) == root
   claim every node: Node {
     if @home(node) == root { @born(result) <= @born(node) }
@@ -66,7 +70,7 @@ pub fn Rosters.oldest(self, root: Node) -> Node {
 
 // Returns a roster's members, in no particular order.
 pub fn Rosters.members(self, root: Node) -> List<Node> {
-  proved require @is_valid()
+  proved require @is_valid() and @has_members(root)
   claim every node: Node { result.has(node) == (@home(node) == root) }
   claim result.all_distinct(node => node)
 
@@ -97,7 +101,7 @@ pub fn Rosters.members(self, root: Node) -> List<Node> {
 }
 
 fn Rosters.list_children(self, parent: Node, edit found: List<Node>) {
-  proved require @is_linked() and found.all_distinct(node => node)
+  proved require @is_linked() and parent < @entries.size and found.all_distinct(node => node)
   proved require every node in found { @parent(node) != parent }
   claim (old found).is_prefix_of(found) and found.all_distinct(node => node)
   claim every node: Node {
@@ -144,14 +148,15 @@ pub fn Rosters.add(edit self, member: Node, birth: Birth) {
 
 // Moves all the members of the other root's roster to this root's.
 pub fn Rosters.merge(edit self, root: Node, other: Node) {
-  proved require @is_valid() and root != other
+  proved require @is_valid() and root != other and @has_members(root) and @has_members(other)
   claim @is_valid() and @has_births_of(old self)
   claim every node: Node {
     @home(node) == merged((old self).home(node), root, other, root)
   }
 
+  (top, other_top) = (@top(root), @top(other))
   @homes = proof_only(@homes.map(home => merged(home, root, other, root)))
-  @tops[root] = @meld(@top(root), @top(other))
+  @tops[root] = @meld(top, other_top)
   @tops[other] = none
 }
 
@@ -174,7 +179,18 @@ pub fn Rosters.remove(edit self, member: Node, root: Node) {
   @homes = proof_only(@homes.with_item_at(member, none))
 }
 
-fn Rosters.top(self, root: Node) -> Node { @tops[root] else panic("a group has members") }
+fn Rosters.top(self, root: Node) -> Node {
+  proved require @is_valid() and @has_members(root)
+  claim @is_top(result) and @home(result) == root
+
+  prove every node: Node {
+    if @home(node) == root { root < @tops.size and @tops[root] is not none }
+  } by {
+    member_has_top(self, root, node)
+  }
+
+  @tops[root] else panic("a group has members")
+}
 
 // Detaches a member's children, and returns the top of one heap that has them all. It's the two
 // passes, in pairs and then backward, that give a pairing heap its time bound.
@@ -240,7 +256,7 @@ fn Rosters.meld(edit self, a: Node, b: Node) -> Node {
 }
 
 fn Rosters.detach_first_child(edit self, member: Node) -> Node? {
-  proved require @is_sound()
+  proved require @is_sound() and @home(member) is not none
   claim @is_sound() and @is_relinked_from(old self)
   claim if result is some(child) {
     (old self).parent(child) == member
@@ -276,7 +292,7 @@ fn Rosters.attach(edit self, child: Node, parent: Node) {
 
 // Makes a child the top of its own heap.
 fn Rosters.detach(edit self, child: Node) {
-  proved require @is_sound()
+  proved require @is_sound() and @parent(child) is not none
   claim @is_sound() and @is_relinked_from(old self)
   claim @parent(child) is none
   claim every node: Node { node == child or @parent(node) == (old self).parent(node) }

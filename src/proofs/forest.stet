@@ -8,7 +8,7 @@ pub spec fn Forest.is_valid(self) -> Bool {
 // This much also holds while a path is being tidied.
 pub spec fn Forest.is_sound(self) -> Bool {
   @roles.size == @slots.size
-    and @slots.size <= 1 << 32
+    and @slots.size < 1 << 32
     and (every node in 0..@slots.size { @slots[node].is_occupied == (@roles[node] is :member(_)) })
     and (every node in 0..@slots.size { @has_sound_parent(node) })
     and (every node in 0..@slots.size { @has_sound_root(node) })

@@ -103,6 +103,15 @@ spec fn Rosters.place_before(self, next: Node?) -> Place {
   }
 }
 
+proof fn member_has_top(rosters: Rosters, root: Node, member: Node) {
+  require rosters.is_valid(), rosters.home(member) == root
+  decreases (rosters.born(member) - Int.min_value(), member)
+
+  claim root < rosters.tops.size and rosters.tops[root] is not none
+
+  if rosters.parent(member) is some(parent) { member_has_top(rosters, root, parent) }
+}
+
 proof fn top_is_oldest(rosters: Rosters, root: Node, top: Node, member: Node) {
   require rosters.is_valid(), rosters.home(member) == root
   require root < rosters.tops.size and rosters.tops[root] == top
