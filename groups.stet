@@ -45,6 +45,8 @@ pub type Groups<K: Key + Copy + Owned> {
   claim @directory.capacity() <= @stored_nodes()
   // No handle is ever issued again.
   claim every pub method { @handles.issued >= old @handles.issued }
+  // A handle whose group has ended, or that was forgotten, never comes to lead to another group.
+  claim every pub method { @revives_no_handle_of(old self) }
 
 // A look at one group. It borrows the collection, so it's for reading now and not for keeping.
 pub type Group<K: Key + Copy + Owned> { groups: read Groups<K>, root: Node }
@@ -341,7 +343,7 @@ pub fn Group.members(self) -> List<K> {
 pub fn Group.vacant_nodes(self) -> Size {
   claim terminates
   claim never panics
-  claim result <= @size()
+  claim result == @groups.partition.forest.vacant_in(@root) and result <= @size()
 
   @groups.partition.forest.vacant_count(@root)
 }
@@ -360,7 +362,7 @@ fn Groups.join(edit self, keeper: Node, absorbed: Node) {
   proved require keeper != absorbed
     and @partition.has_group(keeper)
     and @partition.has_group(absorbed)
-  claim @has_keys_of(old self) and @has_storage_of(old self)
+  claim @has_keys_of(old self) and @has_storage_of(old self) and @revives_no_handle_of(old self)
   claim identical(@directory, old @directory)
   claim @partition.forest.keeps_shortcuts_of(old @partition.forest)
   claim every a: K {
@@ -421,6 +423,7 @@ fn Groups.isolate(edit self, key: K, member: Node, root: Node) -> Node {
   proved require @directory.nodes.get(key) == member and @partition.home(member) == root
   claim @has_keys_of(old self) and @handles.issued == old @handles.issued
   claim if (old self).is_compact() { @is_compact() }
+  claim @revives_no_handle_of(old self)
   claim @root(key) == result and @handles.current(result) is none
   claim every other: K {
     other == key or (@root(other) == (old self).root(other) and @root(other) != result)
@@ -440,6 +443,7 @@ fn Groups.isolate(edit self, key: K, member: Node, root: Node) -> Node {
 
 fn Groups.compact_if_sparse(edit self) {
   claim @answers_like(old self) and @is_compact() and @handles.issued == old @handles.issued
+  claim @revives_no_handle_of(old self)
 
   if @stored_nodes() <= max_nodes_per_key * @key_count() + spare_nodes { return }
   (compact, new_roots) = @partition.compacted(@directory.nodes.values())

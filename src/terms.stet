@@ -105,6 +105,13 @@ pub spec fn Groups.has_just_issued(self, before: Groups<K>, handle: Handle) -> B
     and every other: Handle { other == handle or @leads_like(before, other) }
 }
 
+// Each handle that had been given out, and led nowhere, still does.
+pub spec fn Groups.revives_no_handle_of(self, before: Groups<K>) -> Bool {
+  every handle: Handle {
+    if before.handles.has_issued(handle) and before.leads_nowhere(handle) { @leads_nowhere(handle) }
+  }
+}
+
 // The key hangs straight from the root that its group had, so no vacant node is left between them.
 pub spec fn Groups.has_tidied(self, before: Groups<K>, key: K) -> Bool {
   @directory.nodes.get(key) is some(node)
