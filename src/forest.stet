@@ -235,7 +235,6 @@ fn Forest.tidy_path(edit self, start: Node, root: Node) {
     invariant @is_sound() and @is_tidy_except(at, root) and @is_tidied_from(old self)
     invariant at < @slots.size and tree_of(@roles[at]) == root
     invariant at == start or @is_near_root(start, root)
-    invariant @keeps_shortcuts_of(old self)
     decreases u8.max_value() - @slots[at].rank
 
     if @is_vacant_leaf(at) { @release(at, root) } else if parent != root { @lift(at, parent, root) }

@@ -176,6 +176,8 @@ pub fn Rosters.remove(edit self, member: Node, root: Node) {
     if heir is some(orphan) { @attach(orphan, top) }
   }
 
+  // The member is now linked to nothing. Saying so keeps the proof quick.
+  prove @parent(member) is none and every node: Node { @parent(node) != member }
   @homes = proof_only(@homes.with_item_at(member, none))
 }
 
@@ -226,6 +228,7 @@ fn Rosters.meld_children(edit self, member: Node) -> Node? {
       @is_top(node) == ((old self).is_top(node) or pairs.has(node) or node == top)
     }
 
+    // Each heap that's left to meld is listed once, under one of the member's former children.
     invariant pairs.all_distinct(node => node)
       and every node in pairs { (old self).parent(node) == member }
     invariant (old self).parent(top) == member and not pairs.has(top)
