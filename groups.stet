@@ -266,6 +266,7 @@ pub fn Groups.group(self, handle: Handle) -> Group<K>? {
 pub fn Groups.current_handle(self, handle: Handle) -> Handle? {
   claim terminates
   claim never panics
+  claim (result is none) == @leads_nowhere(handle)
   claim every key: K {
     @leads_to(handle, key) == (result is not none and result == @handle(key))
   }
