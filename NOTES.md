@@ -10,9 +10,10 @@
 2. Every live key belongs to exactly one group, and a removed key to none.
 3. A merge joins the two groups that I named, and no others.
 4. A group's size, members and oldest member are those of the keys that are in it now.
-5. My handle leads to its group, or to the group that absorbed it, and never to any other.
+5. My handle leads to its group, or to the group that absorbed it, and never to any other. Once it leads nowhere, it always will.
 6. I never find a group with more vacant nodes than members, and rebuilding never changes an answer.
-7. Storage follows the keys that are there now, however many have come and gone.
+7. Storage follows the keys that are there now and the handles that still work, however many have come and gone.
+8. Vacant nodes are tidied by the changes that pass them, without waiting for a rebuild.
 
 ## Other rules
 - Adding a key that's already there keeps its group and its age. A key that's removed and added again is the youngest.

@@ -55,9 +55,17 @@ Merging takes nearly constant time. Removing, moving and splitting off take loga
 - Every live key belongs to exactly one group, and any other key to none.
 - A merge joins the two groups that you named, and no others.
 - A group's members are exactly the keys in it, once each and oldest first. Its size is their number, and none of them is older than its oldest.
-- Old handles lead to the group that absorbed them, and a new handle is never one that was given out before.
+- Old handles lead to the group that absorbed them, and a new handle is never one that was given out before. A handle whose group has ended, or that was forgotten, never leads anywhere again.
 - No call leaves a group with more vacant nodes than members. Tidying, rebuilding and compacting change no answer, apart from the two reports on storage.
-- No call leaves more than four nodes stored for each key, plus eight.
+- `merge` and `handle_of` leave each key that you named hanging straight from the root that its group had, and `move` does that for `to`. No call leaves a vacant node that nothing hangs from.
+- No call leaves more than four nodes stored for each key, plus eight, and no table of keys or nodes has more entries than that. A handle only has a record while it leads somewhere. That the tables give back their spare room is only tested.
 - The four calls that can fail do so exactly when a key is unknown, and then change no key, group or handle.
+- Every call ends, and none panics short of the three limits in src/limits.stet: 2^32 nodes at once, which takes about two billion keys; 2^63 keys or handles over the collection's life; and a tree 256 levels tall. Those are checked at run time.
 
-The proofs are checked for Int and Text keys, and are about calls that return. That calls do return, without a panic, is only tested, by comparison with a plain model (tests/model.tests) and on a million keys (test/large.stet). Indexes and counts are checked at run time, so a collection that needed more than 2^32 nodes, which takes over two billion keys, would panic. Times and memory in bytes, including that of handles, were only measured.
+The proofs are checked for Int and Text keys. They take Stet's standard library as given, and don't cover running out of memory, which includes a Map's limit of 2^32 - 1 entries. They count nodes and table entries, and can't see bytes, a table's spare room or time.
+
+## What's only tested
+- **Bytes.** With Int keys, the heap holds at most 1,000 bytes for each live key and 1,200 for each working handle, plus 2,000, as thousands of keys and handles come and go (tests/memory.tests). That counts every table's spare room. Whether the runtime hands freed memory back to the system isn't checked.
+- **The rest of tidying.** A change shortens the whole way from a key to its root, and not just the key's own link. Removing or splitting off a key tidies the way that it leaves, as moving one does (tests/tidying.tests).
+- **Work.** With 16 times the keys, a call takes at most twice the steps on average, in the shapes that tests/work.tests tries. test/large.stet takes a million keys through the built package. The times and the 95 bytes above were only measured.
+- **The words of the claims.** They use `has`, `key_count` and the lookups of handles, so a slip there would change them too. tests/model.tests compares every call's answers with a plain model that shares no code with the package.
