@@ -89,6 +89,19 @@ test "forgetting handles one by one stays cheap" {
   })
 }
 
+test "forgetting the old handles after every merge stays cheap" {
+  expect_logarithmic(count => {
+    var numbers = singletons(count)
+    for key in 0..count { _ = numbers.handle_of(key) }
+    steps_of(
+      () => for key in 0..count by 2 {
+        numbers.merge(key, key + 1)
+        numbers.forget_old_handles()
+      }
+    )
+  })
+}
+
 test "ending groups that have handles stays cheap" {
   expect_logarithmic(count => {
     var numbers = singletons(count)
