@@ -1,6 +1,7 @@
 // Storage could be kept small by rebuilding or shrinking on every call, and no answer would show
 // it. These tests see that a call's average work hardly grows with the collection.
-import groups { Groups }
+import groups { Groups, Handle }
+import random
 import ./meters { steps_of }
 
 // With 16 times the keys, logarithmic work for each grows by half, and linear work 16 times.
@@ -107,5 +108,61 @@ test "ending groups that have handles stays cheap" {
     var numbers = singletons(count)
     for key in 0..count { _ = numbers.handle_of(key) }
     steps_of(() => for key in 0..count { numbers.remove(key) })
+  })
+}
+
+// Every call that a collection has, apart from `add`, which comes before each of these.
+type Call =
+  | remove
+  | merge
+  | move
+  | split_off
+  | handle_of
+  | forget_handle
+  | forget_old_handles
+  | ask_about_keys
+  | ask_about_handle
+  | read_group
+
+// The calls name this many keys, which are all negative.
+const busy_keys = 8
+
+fn make_random_call(edit numbers: Groups<Int>, edit handles: List<Handle>, edit rng: random.Rng) {
+  (a, b) = (-1 - rng.below(busy_keys), -1 - rng.below(busy_keys))
+  for key in [a, b] { numbers.add(key) }
+  pick = rng.below(handles.size)
+  match Call.all[rng.below(Call.all.size)] {
+    :remove => { numbers.remove(a) }
+    :merge => { numbers.merge(a, b) }
+    :move => { numbers.move(a, to: b) }
+    :split_off => { numbers.split_off(a) }
+    :handle_of => handles[pick] = numbers.handle_of(a)
+    :forget_handle => { numbers.forget_handle(handles[pick]) }
+    :forget_old_handles => numbers.forget_old_handles()
+    :ask_about_keys => {
+      _ = (numbers.has(a), numbers.are_together(a, b), numbers.key_count(), numbers.stored_nodes())
+    }
+    :ask_about_handle => _ = (numbers.group(handles[pick]), numbers.current_handle(handles[pick]))
+    :read_group => {
+      group = numbers.group_of(a)
+      _ = (group?.members(), group?.oldest(), group?.size(), group?.vacant_nodes())
+    }
+  }
+}
+
+// The other keys are in groups of `group_size`, so that they hold current handles, old ones or
+// both.
+test "no call pays for the groups that it doesn't name" {
+  group_size = each(1, 2, 64)
+  expect_logarithmic(count => {
+    var numbers = singletons(count), rng = random.new(1)
+    for key in 0..count {
+      _ = numbers.handle_of(key)
+      numbers.merge(key - key % group_size, key)
+    }
+
+    numbers.add(-1)
+    var handles = List.filled(busy_keys, numbers.handle_of(-1))
+    steps_of(() => for _ in 0..count { make_random_call(edit numbers, edit handles, edit rng) })
   })
 }
