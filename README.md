@@ -48,7 +48,7 @@ A group only gets a handle if you ask for one. Each old handle keeps a small rec
 ## How it works
 Each group is a union-find tree (src/forest.stet), with a pairing heap of its members by age (src/rosters.stet). A member that leaves a tree leaves a vacant node behind, if others hang from it. Changes shorten the paths that they walk, and free the vacant nodes that nothing hangs from any more. A call that would leave a group with more vacant nodes than members rebuilds that group, and one that would leave the storage mostly unused compacts all of it.
 
-Merging takes nearly constant time. Removing, moving and splitting off take logarithmic time, as does merging two groups that both have handles. Those are amortized, so a single call that rebuilds or compacts takes linear time. Reading changes nothing, and walks a path of logarithmic length, though `members()` also lists and sorts the group. With a million Int keys, a change takes 0.2 to 1.5 µs (bench/main.stet), and a key about 95 bytes.
+Merging takes nearly constant time. Removing, moving and splitting off take logarithmic time, as does merging two groups that both have handles. Forgetting takes constant time for each old handle that's forgotten. Those are amortized, so a single call that rebuilds or compacts takes linear time. Reading changes nothing, and walks a path of logarithmic length, though `members()` also lists and sorts the group. With a million Int keys, a change takes 0.2 to 2 µs (bench/main.stet), and a key about 95 bytes.
 
 ## What's proved
 - Removing, moving or splitting off a key never changes whether two other keys are together, or their ages or handles. The key itself ends up where you asked.

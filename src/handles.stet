@@ -20,6 +20,8 @@ pub type Handles {
   lineages: Map<LineageId, Lineage> = Map(),
   by_handle: Map<Handle, LineageId> = Map(),
   by_root: Map<Node, LineageId> = Map(),
+  // The handles that aren't current, so that forgetting them needn't visit the rest.
+  old_handles: Set<Handle> = Set(),
   pub readonly issued: Int = 0,
   // How many handles have been dropped since the tables were last shrunk.
   dropped: Int = 0,
@@ -34,7 +36,7 @@ pub spec fn Handles.is_old(self, handle: Handle) -> Bool {
 // The tables are shrunk before they've dropped more handles than they still have.
 pub spec fn Handles.is_valid(self) -> Bool { @is_indexed() and 0 <= @dropped <= @by_handle.size }
 
-// The two indexes agree with the lineages.
+// The indexes agree with the lineages.
 spec fn Handles.is_indexed(self) -> Bool {
   @has_sound_lineages()
     and (every id, lineage in @lineages { @by_root.get(lineage.root) == id })
@@ -44,6 +46,10 @@ spec fn Handles.is_indexed(self) -> Bool {
 spec fn Handles.has_sound_lineages(self) -> Bool {
   (every id, lineage in @lineages { id < @issued and @by_handle.get(lineage.current) == id })
     and (every handle, id in @by_handle { @has_issued(handle) and @lineages.has(id) })
+    and (every handle: Handle {
+      @old_handles.has(handle)
+        == (@by_handle.get(handle) is some(id) and @lineages.get(id)?.current != handle)
+    })
     and every id, lineage in @lineages {
       every handle: Handle {
         lineage.handles.has(handle) == (@by_handle.get(handle) == id)
@@ -140,7 +146,12 @@ pub fn Handles.end_group(edit self, root: Node) {
         }
     }
 
+    invariant every other: Handle {
+      @old_handles.has(other) == ((old @old_handles).has(other) and @by_handle.has(other))
+    }
+
     @by_handle.swap_remove(handle)
+    @old_handles.swap_remove(handle)
   }
 
   @note_dropped(ended.handles.size)
@@ -205,10 +216,9 @@ pub fn Handles.forget(edit self, handle: Handle) -> Bool {
 
   claim every root: Node { @current(root) == (old self).current(root) }
 
-  id = @by_handle.get(handle) else return false
-  if @lineages[id].current == handle { return false }
+  if not @old_handles.swap_remove(handle) { return false }
+  id = @by_handle.swap_remove(handle) else panic("an old handle has a lineage")
   @lineages[id].handles.swap_remove(handle)
-  @by_handle.swap_remove(handle)
   @note_dropped(1)
   true
 }
@@ -223,7 +233,7 @@ pub fn Handles.forget_old(edit self) {
 
   claim every root: Node { @current(root) == (old self).current(root) }
 
-  handles = @by_handle.keys()
+  handles = @old_handles.keys()
   for at, handle in handles {
     invariant every root: Node { @current(root) == (old self).current(root) }
     invariant every other: Handle {
@@ -268,6 +278,7 @@ fn Handles.join_lineages(edit self, keeper: LineageId, absorbed: LineageId) -> L
 
   is_keeper_larger = @lineages[keeper].handles.size >= @lineages[absorbed].handles.size
   (larger, smaller) = if is_keeper_larger { (keeper, absorbed) } else { (absorbed, keeper) }
+  @old_handles.add(@lineages[absorbed].current)
   @lineages[larger].current = @lineages[keeper].current
   moved = @take_lineage(smaller)
   for handle in moved.handles {
@@ -305,6 +316,7 @@ fn Handles.note_dropped(edit self, count: Size) {
   @dropped = 0
   @by_handle.shrink_to_fit()
   @by_root.shrink_to_fit()
+  @old_handles.shrink_to_fit()
   @lineages.shrink_to_fit()
   for at in 0..@lineages.size {
     invariant @is_valid()
