@@ -1,5 +1,5 @@
-// The only places where a call may panic. Claims name these functions as their exceptions, so keep
-// each one to its single limit.
+// The only places where a call may panic. Claims name these functions as their exceptions, which
+// lets off any panic in them, so proved.stet says how far off each one's limit is.
 
 // Returns the node that follows `count` others. Their number has to fit in a u32 too.
 pub fn new_node(count: Size) -> u32 {
