@@ -1,4 +1,5 @@
 // This file is only here for its proofs. Nothing calls its functions, and users can't import it.
+import ./groups { Groups }
 import ./src/limits { new_node, next_rank, next_serial }
 
 // Each limit is as far off as README.md promises.
@@ -7,4 +8,28 @@ pub fn stay_within_limits(count: Size, serial: Int, rank: u8) {
   claim never panics
 
   _ = (new_node(count), next_serial(serial), next_rank(rank))
+}
+
+// A call is only proved for the types of key that some code gives it.
+pub fn use_int_and_text_keys(number: Int, name: Text) {
+  make_every_call(number)
+  make_every_call(name)
+}
+
+fn make_every_call<K: Key + Copy + Owned>(key: K) {
+  var keys = Groups<K>.new()
+  keys.add(key)
+  keys.merge(key, key)
+  keys.move(key, to: key)
+  keys.split_off(key)
+  _ = (keys.has(key), keys.are_together(key, key), keys.key_count(), keys.stored_nodes())
+
+  group = keys.group_of(key)
+  _ = (group?.size(), group?.oldest(), group?.members(), group?.vacant_nodes())
+
+  handle = keys.handle_of(key)
+  _ = (keys.group(handle), keys.current_handle(handle))
+  keys.forget_handle(handle)
+  keys.forget_old_handles()
+  keys.remove(key)
 }
