@@ -182,7 +182,7 @@ pub fn Groups.split_off(edit self, key: K) -> ignorable Bool fails UnknownKey {
   claim fails == not (old self).has(key)
   claim if succeeds { result == not (old self).is_alone(key) and @is_alone(key) }
   claim if succeeds and result { @handle(key) is none } else { @answers_like(old self) }
-  claim @treats_others_like(old self, key) and @born(key) == (old self).born(key)
+  claim @treats_others_like(old self, key) and @has_keys_of(old self)
 
   member = @node(key)
   root = @partition.forest.find(member)
@@ -206,7 +206,7 @@ pub fn Groups.move(edit self, key: K, to: K) -> ignorable Bool fails UnknownKey 
     @has_tidied(old self, to) and (result or @has_tidied(old self, key))
   }
 
-  claim @treats_others_like(old self, key) and @born(key) == (old self).born(key)
+  claim @treats_others_like(old self, key) and @has_keys_of(old self)
 
   (member, host) = (@node(key), @node(to))
   source = @partition.find_and_tidy(member)
