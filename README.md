@@ -41,7 +41,9 @@ That prints `cy and di, of whom cy is older`. demo/main.stet is a longer example
 The first five return whether they changed anything. `merge`, `move`, `split_off` and `handle_of` fail with `UnknownKey` if a key isn't there. The oldest member is the one that was added first. A key keeps its age until it's removed.
 
 ## Handles
-A group's handle stays the same while members come and go. When the group is absorbed, its handle becomes an *old* one, and leads to the group that absorbed it. When a group loses its last member, all of its handles lead nowhere, for good. Use a handle only with the collection that it came from.
+A group's handle stays the same while members come and go. When the group is absorbed, its handle becomes an *old* one, and leads to the group that absorbed it. When a group loses its last member, all of its handles lead nowhere, for good.
+
+Use a handle only with the collection that it came from, or with a copy that was made after you got the handle. Anywhere else it may lead to an unrelated group, and nothing tells you so. In particular, if you undo changes by going back to an earlier copy, throw away the handles that you've taken since.
 
 A group only gets a handle if you ask for one. Each old handle keeps a small record until its group ends or you forget it. So if you keep taking handles of groups that are then absorbed, now and then replace the ones that you've stored by their `current_handle`, and call `forget_old_handles()`.
 
@@ -55,7 +57,7 @@ Merging takes nearly constant time. Removing, moving and splitting off take loga
 - Every live key belongs to exactly one group, and any other key to none.
 - A merge joins the two groups that you named, and no others.
 - A group's members are exactly the keys in it, once each and oldest first. Its size is their number, and none of them is older than its oldest.
-- Old handles lead to the group that absorbed them, and a new handle is never one that was given out before. A handle whose group has ended, or that was forgotten, never leads anywhere again.
+- Old handles lead to the group that absorbed them, and a new handle is never one that was given out before. A handle whose group has ended, or that was forgotten, never leads anywhere again. That's within one collection's calls, and doesn't cover going back to an earlier copy.
 - No call leaves a group with more vacant nodes than members. Tidying, rebuilding and compacting change no answer, apart from the two reports on storage.
 - `merge` and `handle_of` leave each key that you named hanging straight from the root that its group had, and `move` does that for `to`. No call leaves a vacant node that nothing hangs from.
 - No call leaves more than four nodes stored for each key, plus eight, and no table of keys or nodes has more entries than that. A handle only has a record while it leads somewhere. That the tables give back their spare room is only tested.

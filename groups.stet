@@ -53,7 +53,8 @@ pub type Group<K: Key + Copy + Owned> { groups: read Groups<K>, root: Node }
   claim @groups.partition.has_group(@root)
 
 // A lasting name for a group, which can be copied, compared and used as a Map's key. Nothing ties
-// it to one collection, so use it only with the one that it came from.
+// it to one collection, so use it only with the one that it came from, or a later copy of that. In
+// any other, including an earlier copy, it may lead to an unrelated group.
 pub type Handle = handles.Handle
 
 // A call named a key that was never added, or has been removed.

@@ -83,3 +83,12 @@ test "forgetting all the old handles keeps the current ones" {
   expect people.group(absorbed) is none
   expect people.group(kept)?.size() == 2 and people.group(apart)?.size() == 1
 }
+
+test "a handle that's older than a copy follows its group in each collection" {
+  var people = groups_of("ann, bo")
+  handle = people.handle_of("bo")
+  var draft = copy people
+  draft.merge("ann", "bo")
+  people.remove("bo")
+  expect draft.group(handle)?.members() == ["ann", "bo"] and people.group(handle) is none
+}
