@@ -1,7 +1,7 @@
 # Notes
 
 ## Open questions
-- **Old handles against storage.** The spec wants old handles to keep working, and storage to follow the live population. A group that absorbs others forever can't have both, since each old handle needs a record. So a group gets a handle only when a caller asks for one, and an old handle works until its group ends or the caller forgets it. Storage follows the live keys plus those handles. Should old handles expire by themselves instead?
+- **Old handles against storage.** The spec wants old handles to keep working, and storage to follow the live population. A group that absorbs others forever can't have both, since each old handle needs a record. So a group gets a handle only when a caller asks for one, and an old handle works until its group ends or the caller forgets it. Storage follows the live keys plus those handles, so one key that has absorbed a million groups with handles holds tens of megabytes, and `stored_nodes()` doesn't show it. Should old handles expire by themselves instead?
 - **Should a handle from another collection be refused?** A handle is only a serial number. In another collection, or in a copy that's older than the handle, it silently leads to whichever group gets that number there. Save a copy, take Cy's handle, go back to the copy and take Di's: Cy's handle now leads to Di. An id passed to `new` would tell collections apart, but not copies. A random part in each handle would tell both apart, but the package would then use the Random port, where today it uses none.
 - **Who is oldest?** Here it's the key that was added first, and a key keeps its age when it's merged, moved or split off. The spec could also mean the key that has been in that group the longest.
 - **Is a group absorbed when its last member moves out?** Here it isn't: the group ends, and its handles lead nowhere. A move corrects one key, and says nothing about the group that it was wrongly in.

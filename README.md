@@ -50,7 +50,7 @@ A group only gets a handle if you ask for one. Each old handle keeps a small rec
 ## How it works
 Each group is a union-find tree (src/forest.stet), with a pairing heap of its members by age (src/rosters.stet). A member that leaves a tree leaves a vacant node behind, if others hang from it. Changes shorten the paths that they walk, and free the vacant nodes that nothing hangs from any more. A call that would leave a group with more vacant nodes than members rebuilds that group, and one that would leave the storage mostly unused compacts all of it.
 
-Merging takes nearly constant time. Removing, moving and splitting off take logarithmic time, as does merging two groups that both have handles. Forgetting takes constant time for each old handle that's forgotten. Those are amortized, so a single call that rebuilds or compacts takes linear time. Reading changes nothing, and walks a path of logarithmic length, though `members()` also lists and sorts the group. With a million Int keys, a change takes 0.2 to 2 µs (bench/main.stet), and a key about 95 bytes.
+Merging takes nearly constant time. Removing, moving and splitting off take logarithmic time, as does merging two groups that both have handles. Forgetting takes constant time for each old handle that's forgotten. Those are amortized, so a single call that rebuilds or compacts takes linear time. Reading changes nothing, and walks a path of logarithmic length, though `members()` also lists and sorts the group. With a million Int keys, a change takes 0.2 to 2 µs (bench/main.stet), and a key about 95 bytes. Compacting hashes every key that's left, so one huge key slows the removals in a small collection.
 
 ## What's proved
 - Removing, moving or splitting off a key never changes whether two other keys are together, or their ages or handles. The key itself ends up where you asked.
@@ -62,12 +62,12 @@ Merging takes nearly constant time. Removing, moving and splitting off take loga
 - `merge` and `handle_of` leave each key that you named hanging straight from the root that its group had, and `move` does that for `to`. No call leaves a vacant node that nothing hangs from.
 - No call leaves more than four nodes stored for each key, plus eight, and no table of keys or nodes has more entries than that. A handle only has a record while it leads somewhere. That the tables give back their spare room is only tested.
 - The four calls that can fail do so exactly when a key is unknown, and then change no key, group or handle.
-- Every call ends, and none panics short of the three limits in src/limits.stet: 2^32 nodes at once, which takes about two billion keys; 2^63 keys or handles over the collection's life; and a tree 256 levels tall. Those are checked at run time.
+- Every call ends, and none panics short of the three limits in src/limits.stet: 2^32 nodes at once, which takes about two billion keys; 2^63 keys or handles over the collection's life; and a tree whose rank reaches 256. Those are checked at run time.
 
-The proofs are checked for Int and Text keys. They take Stet's standard library as given, and don't cover running out of memory, which includes a Map's limit of 2^32 - 1 entries. They count nodes and table entries, and can't see bytes, a table's spare room or time.
+The proofs are checked for Int and Text keys. They take Stet's standard library as given, and don't cover running out of memory, which includes a Map's limit of 2^32 - 1 entries. They count nodes and table entries, and say nothing of bytes, a table's spare room or time.
 
 ## What's only tested
 - **Bytes.** With Int keys, the heap holds at most 1,000 bytes for each live key and 1,200 for each working handle, plus 2,000, as thousands of keys and handles come and go (tests/memory.tests). That counts every table's spare room. Whether the runtime hands freed memory back to the system isn't checked.
 - **The rest of tidying.** A change shortens the whole way from a key to its root, and not just the key's own link. Removing or splitting off a key tidies the way that it leaves, as moving one does (tests/tidying.tests).
-- **Work.** With 16 times the keys, a call takes at most twice the steps on average, in the shapes that tests/work.tests tries. test/large.stet takes a million keys through the built package. The times and the 95 bytes above were only measured.
+- **Work.** With 16 times the keys, a call takes at most twice the steps on average, in the shapes that tests/work.tests tries. Those include every call on a few keys among many others. That ranks stay far below their limit is only tested too. test/large.stet takes a million keys through the built package. The times and the 95 bytes above were only measured.
 - **The words of the claims.** They use `has`, `key_count` and the lookups of handles, so a slip there would change them too. tests/model.tests compares every call's answers with a plain model that shares no code with the package.

@@ -176,7 +176,7 @@ pub fn Handles.renumber(edit self, new_roots: [Node?]) {
     }
   }
 
-  @by_root = Map()  // Clearing it would take time for all the room that it has ever needed.
+  @by_root = Map()  // Clearing it would keep its spare room.
   for at in 0..@lineages.size {
     invariant @lineages.size == old @lineages.size
     invariant every i in 0..@lineages.size {
