@@ -84,6 +84,21 @@ pub fn Groups.key_count(self) -> Size {
   @directory.nodes.size
 }
 
+pub fn Groups.group_count(self) -> Size {
+  claim terminates
+  claim never panics
+
+  @partition.forest.tree_count
+}
+
+// How many old handles still work. Each has a record until its group ends or it's forgotten.
+pub fn Groups.old_handle_count(self) -> Size {
+  claim terminates
+  claim never panics
+
+  @handles.old_count()
+}
+
 // How many nodes the collection stores, whether they're occupied, vacant or free. It's for
 // monitoring.
 pub fn Groups.stored_nodes(self) -> Size {
@@ -120,6 +135,14 @@ pub fn Groups.group_of(self, key: K) -> Group<K>? {
   }
 
   Group { groups: self, root: try @find(key) }
+}
+
+// Returns every group, in the order of their oldest members, oldest first.
+pub fn Groups.groups(self) -> List<Group<K>> {
+  claim terminates
+  claim never panics
+
+  @partition.roots_by_age().map(root => Group { groups: self, root })
 }
 
 // Adds a key in a group of its own. Returns false, and changes nothing, if it's already there.

@@ -23,6 +23,7 @@ fn make_every_call<K: Key + Copy + Owned>(key: K) {
   keys.move(key, to: key)
   keys.split_off(key)
   _ = (keys.has(key), keys.are_together(key, key), keys.key_count(), keys.stored_nodes())
+  _ = (keys.groups(), keys.group_count(), keys.old_handle_count())
 
   group = keys.group_of(key)
   _ = (group?.size(), group?.oldest(), group?.members(), group?.vacant_nodes())

@@ -24,7 +24,13 @@ type Slot {
 // What a node is used for, with the root of its tree.
 type Role = free | member(Node) | vacant(Node)
 
-pub type Forest { slots: List<Slot>, free: List<Node>, roles: ProofOnly<List<Role>> }
+pub type Forest {
+  slots: List<Slot>,
+  free: List<Node>,
+  // How many trees have members.
+  pub readonly tree_count: Size,
+  roles: ProofOnly<List<Role>>,
+}
 
 // The root of a member's tree, or none if the node isn't a member.
 pub spec fn Forest.home(self, node: Int) -> Node? {
@@ -83,7 +89,7 @@ pub fn Forest.new() -> Forest {
   claim result.is_valid() and result.capacity() == 0 and not result.has_free_nodes()
   claim every node: Node { result.home(node) is none and result.vacant_in(node) == 0 }
 
-  Forest { slots: [], free: [], roles: proof_only([]) }
+  Forest { slots: [], free: [], tree_count: 0, roles: proof_only([]) }
 }
 
 // How many nodes there's storage for, including the free ones.
@@ -94,6 +100,20 @@ pub fn Forest.member_count(self, root: Node) -> Size { @slots[root].members }
 pub fn Forest.vacant_count(self, root: Node) -> Size { @slots[root].vacant }
 
 pub fn Forest.needs_rebuild(self, root: Node) -> Bool { @vacant_count(root) > @member_count(root) }
+
+// Returns the root of each tree that has members.
+pub fn Forest.roots(self) -> List<Node> {
+  proved require @is_sound()
+  claim every root: Node { result.has(root) == (@members_in(root) > 0) }
+  claim result.all_distinct(root => root) and result.size == @tree_count
+
+  var roots = List<Node>()
+  for node, slot in @slots {
+    if slot.members > 0 { roots.push(u32(node)) }
+  }
+
+  roots
+}
 
 // Returns the root of a node's tree.
 pub fn Forest.find(self, node: Node) -> Node {
@@ -142,6 +162,7 @@ pub fn Forest.add(edit self) -> Node {
     result == (old self).capacity() and not @has_free_nodes()
   }
 
+  @tree_count += 1
   slot = Slot { is_occupied: true, members: 1 }
   if @free.pop() is some(node) {
     @slots[node] = slot
@@ -176,6 +197,7 @@ pub fn Forest.merge(edit self, a: Node, b: Node) -> Node {
   proof rerooting_adds_counts(@roles, child, root)
   @slots[root].members += replace(edit @slots[child].members, 0)
   @slots[root].vacant += replace(edit @slots[child].vacant, 0)
+  @tree_count -= 1
   @roles = proof_only(rerooted(@roles, child, root))
   root
 }
@@ -200,6 +222,7 @@ pub fn Forest.vacate(edit self, member: Node, root: Node) {
   @slots[member].is_occupied = false
   @slots[root].members -= 1
   @slots[root].vacant += 1
+  if @slots[root].members == 0 { @tree_count -= 1 }
   @tidy_path(member, root)
 }
 

@@ -73,6 +73,8 @@ pub fn Handles.current(self, root: Node) -> Handle? {
   @lineages.get(try @by_root.get(root))?.current
 }
 
+pub fn Handles.old_count(self) -> Size { @old_handles.size }
+
 pub fn Handles.current_or_issue(edit self, root: Node) -> Handle {
   proved require @is_valid()
   claim @is_valid() and @issued >= old @issued

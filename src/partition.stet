@@ -30,6 +30,13 @@ pub fn Partition.new() -> Partition {
   Partition { forest: Forest.new(), rosters: Rosters.new() }
 }
 
+// Returns each group's root, in the order of their oldest members.
+pub fn Partition.roots_by_age(self) -> List<Node> {
+  var roots = @forest.roots()
+  roots.sort_by_int(root => @rosters.birth(@rosters.oldest(root)))
+  roots
+}
+
 pub fn Partition.find_and_tidy(edit self, member: Node) -> Node {
   proved require @home(member) is not none
   claim @home(member) == result

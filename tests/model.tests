@@ -21,6 +21,13 @@ fn Model.current(self, label: Label) -> Handle? {
   @issued.first_where(issued => issued.label == label and issued.is_current)?.handle
 }
 
+// A group comes where its oldest member does.
+fn Model.groups(self) -> List<List<u8>> {
+  var labels = List<Label>()
+  for member in @members { labels.push_unique(member.label) }
+  labels.map(label => @keys(label))
+}
+
 fn Model.new_label(edit self) -> Label {
   @last_label += 1
   @last_label
@@ -123,6 +130,10 @@ fn expect_group(group: Group<u8>?, keys: [u8]) {
 
 fn expect_same_answers(real: Groups<u8>, model: Model, key_limit: u8) {
   expect real.key_count() == model.members.size
+  expect real.groups().map(group => group.members()) == model.groups()
+  expect real.group_count() == model.groups().size
+  expect real.old_handle_count()
+    == model.issued.count(issued => issued.label is not none and not issued.is_current)
   expect real.stored_nodes() <= 4 * model.members.size + 8
   for key in 0..key_limit {
     expect real.has(key) == (model.label(key) is not none)

@@ -111,7 +111,16 @@ test "ending groups that have handles stays cheap" {
   })
 }
 
-// Every call that a collection has, apart from `add`, which comes before each of these.
+test "listing the groups stays cheap for each key" {
+  group_size = each(1, 64)
+  expect_logarithmic(count => {
+    var numbers = singletons(count)
+    for key in 0..count { numbers.merge(key, key % (count / group_size)) }
+    steps_of(() => { expect numbers.groups().size == count / group_size })
+  })
+}
+
+// Every call that names a few keys or none, apart from `add`, which comes before each of these.
 type Call =
   | remove
   | merge
@@ -123,6 +132,7 @@ type Call =
   | ask_about_keys
   | ask_about_handle
   | read_group
+  | ask_for_counts
 
 // The calls name this many keys, which are all negative.
 const busy_keys = 8
@@ -147,6 +157,7 @@ fn make_random_call(edit numbers: Groups<Int>, edit handles: List<Handle>, edit 
       group = numbers.group_of(a)
       _ = (group?.members(), group?.oldest(), group?.size(), group?.vacant_nodes())
     }
+    :ask_for_counts => _ = (numbers.group_count(), numbers.old_handle_count())
   }
 }
 

@@ -18,6 +18,7 @@ pub spec fn Forest.is_sound(self) -> Bool {
     and (every node in @free { node < @slots.size and @roles[node] is :free })
     and @free.all_distinct(node => node)
     and @free.size == @roles.count_of(:free)
+    and @tree_count == @slots.count(slot => slot.members > 0)
 }
 
 spec fn Forest.has_sound_parent(self, node: Int) -> Bool {
