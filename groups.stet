@@ -44,17 +44,20 @@ pub type Groups<K: Key + Copy + Owned> {
   }
   claim @directory.capacity() <= @stored_nodes()
   // No handle is ever issued again.
-  claim every pub method { @handles.issued >= old @handles.issued }
-  // A handle whose group has ended, or that was forgotten, never comes to lead to another group.
+  claim every pub method {
+    @handles.issued >= old @handles.issued and @run() == (old self).run()
+  }
+  // A handle whose group has ended, that was forgotten or that another run gave out, never comes to
+  // lead to another group.
   claim every pub method { @revives_no_handle_of(old self) }
 
 // A look at one group. It borrows the collection, so it's for reading now and not for keeping.
 pub type Group<K: Key + Copy + Owned> { groups: read Groups<K>, root: Node }
   claim @groups.partition.has_group(@root)
 
-// A lasting name for a group, which can be copied, compared and used as a Map's key. Nothing ties
-// it to one collection, so use it only with the one that it came from, or a later copy of that. In
-// any other, including an earlier copy, it may lead to an unrelated group.
+// A lasting name for a group, which can be copied, compared and used as a Map's key. Only its run
+// number ties it to the collection that it came from. In another with that number, such as an
+// earlier copy, it may lead to an unrelated group.
 pub type Handle = handles.Handle
 
 // A call named a key that was never added, or has been removed.
@@ -64,15 +67,16 @@ UnknownKey is Shown {
   fn text(self) -> Text { "the key isn't in any group" }
 }
 
-pub fn Groups.new() -> Groups<K> {
+// Collections with different run numbers never give out the same new handle.
+pub fn Groups.new(run: Int = 0) -> Groups<K> {
   claim terminates
   claim never panics
-  claim result.key_count() == 0 and result.is_compact()
+  claim result.key_count() == 0 and result.is_compact() and result.run() == run
 
   Groups {
     directory: Directory.new(),
     partition: Partition.new(),
-    handles: Handles.new(),
+    handles: Handles.new(run),
     next_birth: 0,
   }
 }

@@ -4,8 +4,11 @@
 import ./forest { Node, is_one_to_one, merged }
 import ./limits { next_serial }
 
-// No number is issued twice, so a dead handle can't come to lead to another group.
-pub type Handle { number: Int }
+// Tells apart the collections that a caller has made or loaded.
+pub type Run = Int
+
+// No number is issued twice in a run, so a dead handle can't come to lead to another group.
+pub type Handle { run: Run, number: Int }
 
 pub Handle is Equal
 
@@ -17,6 +20,7 @@ type Lineage { root: Node, current: Handle, handles: Set<Handle> }
 type LineageId = Int
 
 pub type Handles {
+  pub readonly run: Run,
   lineages: Map<LineageId, Lineage> = Map(),
   by_handle: Map<Handle, LineageId> = Map(),
   by_root: Map<Node, LineageId> = Map(),
@@ -27,7 +31,15 @@ pub type Handles {
   dropped: Int = 0,
 }
 
-pub spec fn Handles.has_issued(self, handle: Handle) -> Bool { handle.number < @issued }
+// Whether a handle is from an earlier run, or from earlier in this one.
+pub spec fn Handles.has_issued(self, handle: Handle) -> Bool {
+  handle.run < @run or (handle.run == @run and handle.number < @issued)
+}
+
+// Whether a handle is one of those that this run has yet to give out.
+pub spec fn Handles.may_issue(self, handle: Handle) -> Bool {
+  handle.run == @run and handle.number >= @issued
+}
 
 pub spec fn Handles.is_old(self, handle: Handle) -> Bool {
   @root(handle) is some(root) and @current(root) != handle
@@ -57,10 +69,11 @@ spec fn Handles.has_sound_lineages(self) -> Bool {
     }
 }
 
-pub fn Handles.new() -> Handles {
+pub fn Handles.new(run: Run) -> Handles {
   claim result.is_valid() and every handle: Handle { result.root(handle) is none }
+  claim result.run == run
 
-  Handles {}
+  Handles { run }
 }
 
 // Returns the root of the group that a handle leads to.
@@ -82,7 +95,7 @@ pub fn Handles.current_or_issue(edit self, root: Node) -> Handle {
   claim if (old self).current(root) is some(current) {
     result == current
   } else {
-    not (old self).has_issued(result)
+    (old self).may_issue(result) and @has_issued(result)
   }
 
   claim every other: Handle { other == result or @root(other) == (old self).root(other) }
@@ -93,7 +106,7 @@ pub fn Handles.current_or_issue(edit self, root: Node) -> Handle {
   if @current(root) is some(current) { return current }
   id = @issued
   @issued = next_serial(id)
-  handle = Handle { number: id }
+  handle = Handle { run: @run, number: id }
   @lineages[id] = Lineage { root, current: handle, handles: Set.of([handle]) }
   @by_handle[handle] = id
   @by_root[root] = id

@@ -27,6 +27,8 @@ pub spec fn Groups.leads_to(self, handle: Handle, key: K) -> Bool {
 
 pub spec fn Groups.leads_nowhere(self, handle: Handle) -> Bool { @handles.root(handle) is none }
 
+pub spec fn Groups.run(self) -> Int { @handles.run }
+
 pub spec fn Groups.is_compact(self) -> Bool { @stored_nodes() <= 4 * @key_count() + 8 }
 
 pub spec fn Group.includes(self, key: K) -> Bool { @groups.root(key) == @root }
@@ -36,6 +38,17 @@ pub proof fn groups_never_overlap<K: Key + Copy + Owned>(groups: Groups<K>, a: K
   claim groups.together(a, a) == groups.has(a)
   claim groups.together(a, b) == groups.together(b, a)
   claim if groups.together(a, b) and groups.together(b, c) { groups.together(a, c) }
+}
+
+// Collections with different run numbers never give out the same new handle.
+pub proof fn runs_share_no_new_handle<K: Key + Copy + Owned>(
+  a: Groups<K>,
+  b: Groups<K>,
+  handle: Handle,
+) {
+  require a.run() != b.run()
+
+  claim not (a.handles.may_issue(handle) and b.handles.may_issue(handle))
 }
 
 // The next terms compare a collection with what it was before a call.
@@ -97,18 +110,21 @@ pub spec fn Groups.is_merge_of(self, before: Groups<K>, a: K, b: K) -> Bool {
   }
 }
 
-// The handle is one that nobody has had before, and nothing else has changed.
+// The handle is one of this run's that nobody has had before, and nothing else has changed.
 pub spec fn Groups.has_just_issued(self, before: Groups<K>, handle: Handle) -> Bool {
   @has_groups_of(before)
-    and not before.handles.has_issued(handle)
+    and before.handles.may_issue(handle)
+    and not @handles.may_issue(handle)
     and (every key: K { @leads_to(handle, key) or @handle(key) == before.handle(key) })
     and every other: Handle { other == handle or @leads_like(before, other) }
 }
 
-// Each handle that had been given out, and led nowhere, still does.
+// Each handle that led nowhere still does, if it had been given out or is another run's.
 pub spec fn Groups.revives_no_handle_of(self, before: Groups<K>) -> Bool {
   every handle: Handle {
-    if before.handles.has_issued(handle) and before.leads_nowhere(handle) { @leads_nowhere(handle) }
+    if not before.handles.may_issue(handle) and before.leads_nowhere(handle) {
+      @leads_nowhere(handle)
+    }
   }
 }
 

@@ -1,4 +1,4 @@
-import groups { Handle, UnknownKey }
+import groups { Groups, Handle, UnknownKey }
 import ./helpers { groups_of }
 
 test "a group's members share a handle, which can be a Map's key" {
@@ -91,4 +91,20 @@ test "a handle that's older than a copy follows its group in each collection" {
   draft.merge("ann", "bo")
   people.remove("bo")
   expect draft.group(handle)?.members() == ["ann", "bo"] and people.group(handle) is none
+}
+
+test "a handle leads nowhere in a collection with another run number" {
+  var first = Groups<Text>.new(run: 1), second = Groups<Text>.new(run: 2)
+  first.add("x")
+  second.add("x")
+  (in_first, in_second) = (first.handle_of("x"), second.handle_of("x"))
+  expect in_first != in_second
+  expect first.group(in_second) is none and second.group(in_first) is none
+}
+
+test "a new collection's run number is 0 unless it's given one" {
+  var plain = Groups<Text>.new(), numbered = Groups<Text>.new(run: 0)
+  plain.add("x")
+  numbered.add("x")
+  expect plain.handle_of("x") == numbered.handle_of("x")
 }
