@@ -58,6 +58,9 @@ pub type Group<K: Key + Copy + Owned> { groups: read Groups<K>, root: Node }
 // A lasting name for a group, which can be copied, compared and used as a Map's key. Only its run
 // number ties it to the collection that it came from. In another with that number, such as an
 // earlier copy, it may lead to an unrelated group.
+//
+// `"{handle}"` is its text, of at most 40 ASCII characters, and `Handle.read(text)` reads that
+// back.
 pub type Handle = handles.Handle
 
 // A call named a key that was never added, or has been removed.

@@ -1,5 +1,5 @@
 // This file is only here for its proofs. Nothing calls its functions, and users can't import it.
-import ./groups { Groups }
+import ./groups { Groups, Handle }
 import ./src/limits { new_node, next_rank, next_serial }
 
 // Each limit is as far off as README.md promises.
@@ -29,7 +29,7 @@ fn make_every_call<K: Key + Copy + Owned>(key: K) {
   _ = (group?.size(), group?.oldest(), group?.members(), group?.vacant_nodes())
 
   handle = keys.handle_of(key)
-  _ = (keys.group(handle), keys.current_handle(handle))
+  _ = (keys.group(handle), keys.current_handle(handle), Handle.read("{handle}"))
   keys.forget_handle(handle)
   keys.forget_old_handles()
   keys.remove(key)

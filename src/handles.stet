@@ -7,10 +7,38 @@ import ./limits { next_serial }
 // Tells apart the collections that a caller has made or loaded.
 pub type Run = Int
 
+// How many handles a run has numbered.
+pub type Count = Int where it >= 0
+
+// The count overflows before the largest Int is issued.
+type Serial = Count where it < Int.max_value()
+
 // No number is issued twice in a run, so a dead handle can't come to lead to another group.
-pub type Handle { run: Run, number: Int }
+pub type Handle { run: Run, number: Serial }
 
 pub Handle is Equal
+
+// Callers and snapshots store this text, so its form can never change.
+pub Handle is Shown, FromText {
+  fn text(self) -> Text { "{@run}:{@number}" }
+
+  fn read(text: Str) -> Handle? {
+    claim terminates
+    claim never panics
+    claim if result is some(handle) { "{handle}" == text }
+
+    (run, number) = text.cut(':')
+    handle = Handle { run: try run.to_int(), number: try Serial.of(try number?.to_int()) }
+
+    // With a second spelling, such as "+1:07", texts that differ could be the same handle.
+    if "{handle}" == text { handle } else { none }
+  }
+}
+
+pub proof fn text_names_one_handle(a: Handle, b: Handle) {
+  claim Handle.read("{a}") == a
+  claim ("{a}" == "{b}") == (a == b)
+}
 
 // All the handles that lead to one group: its current one, and those of the groups that it
 // absorbed.
@@ -26,7 +54,7 @@ pub type Handles {
   by_root: Map<Node, LineageId> = Map(),
   // The handles that aren't current, so that forgetting them needn't visit the rest.
   old_handles: Set<Handle> = Set(),
-  pub readonly issued: Int = 0,
+  pub readonly issued: Count = 0,
   // How many handles have been dropped since the tables were last shrunk.
   dropped: Int = 0,
 }

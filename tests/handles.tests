@@ -98,7 +98,7 @@ test "a handle leads nowhere in a collection with another run number" {
   first.add("x")
   second.add("x")
   (in_first, in_second) = (first.handle_of("x"), second.handle_of("x"))
-  expect in_first != in_second
+  expect in_first != in_second and "{in_first}" != "{in_second}"
   expect first.group(in_second) is none and second.group(in_first) is none
 }
 

@@ -98,7 +98,7 @@ fn take_step(edit real: Groups<u8>, edit model: Model, step: Step) {
         model.issued.push(Issued { handle, label, is_current: true })
       }
 
-      expect model.current(label) == handle
+      expect model.current(label) == handle and Handle.read("{handle}") == handle
     } else {
       expect real.handle_of(key) fails UnknownKey {}
     }
