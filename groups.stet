@@ -2,14 +2,16 @@
 
 pub module
 
+import bytes { Anywhere, Bytes }
 import ./src/directory { Directory }
 import ./src/forest { Node, merged }
 import ./src/handles { Handles }
 import ./src/limits { new_node, next_rank, next_serial }
 import ./src/partition { Partition }
 import ./src/rosters { Birth }
+import ./src/snapshot { Label, Snapshot }
 
-part src/terms
+part src/saving, src/terms
 
 // Storage is compacted when it has room for more nodes than this for each key. At most two for each
 // key are in use, so a compaction frees at least half, and the removals before it pay for it.
@@ -63,6 +65,18 @@ pub type Group<K: Key + Copy + Owned> { groups: read Groups<K>, root: Node }
 // back.
 pub type Handle = handles.Handle
 
+// Text and whole numbers can be saved as they are. A key of your own needs two lines:
+//
+//     Account is Bytes
+//     Account is KeyKind { kind = "shop account" }
+//
+// The name goes in each snapshot, and has to match when it's loaded.
+pub trait KeyKind = snapshot.KeyKind
+
+// Why a snapshot was refused: `:stale_run(saved_run)`, `:unknown_version(version)` or
+// `:unreadable`.
+pub type LoadError = snapshot.LoadError
+
 // A call named a key that was never added, or has been removed.
 pub data UnknownKey {}
 
@@ -82,6 +96,28 @@ pub fn Groups.new(run: Int = 0) -> Groups<K> {
     handles: Handles.new(run),
     next_birth: 0,
   }
+}
+
+// Returns the collection that a snapshot holds. The run number has to be greater than the saved
+// collection's, and one that you've never used, or a lost handle may lead to an unrelated group.
+pub fn Groups.load<K: Key + Copy + Owned + KeyKind + Bytes<Anywhere>>(
+  saved: [u8],
+  run: Int,
+) -> Groups<K> fails LoadError {
+  claim terminates
+  claim never panics except [new_node, next_rank, next_serial]
+
+  contents = Snapshot<K>.decode(saved)
+  if run <= contents.run { fail :stale_run(contents.run) }
+  restored(contents, run)
+}
+
+// Returns a snapshot of the keys, their ages, their groups and the handles that work.
+pub fn Groups.save<K: Key + Copy + Owned + KeyKind + Bytes<Anywhere>>(self) -> List<u8> {
+  claim terminates
+  claim never panics
+
+  @to_snapshot(K.kind).encode()
 }
 
 pub fn Groups.key_count(self) -> Size {

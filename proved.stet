@@ -1,5 +1,6 @@
 // This file is only here for its proofs. Nothing calls its functions, and users can't import it.
-import ./groups { Groups, Handle }
+import bytes { Anywhere, Bytes }
+import ./groups { Groups, Handle, KeyKind }
 import ./src/limits { new_node, next_rank, next_serial }
 
 // Each limit is as far off as README.md promises.
@@ -16,7 +17,7 @@ pub fn use_int_and_text_keys(number: Int, name: Text) {
   make_every_call(name)
 }
 
-fn make_every_call<K: Key + Copy + Owned>(key: K) {
+fn make_every_call<K: Key + Copy + Owned + KeyKind + Bytes<Anywhere>>(key: K) {
   var keys = Groups<K>.new()
   keys.add(key)
   keys.merge(key, key)
@@ -33,4 +34,5 @@ fn make_every_call<K: Key + Copy + Owned>(key: K) {
   keys.forget_handle(handle)
   keys.forget_old_handles()
   keys.remove(key)
+  _ = Groups<K>.load(keys.save(), run: 1)
 }

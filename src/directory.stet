@@ -16,6 +16,13 @@ pub spec fn Directory.capacity(self) -> Int { @positions.size }
 
 pub fn Directory.new() -> Directory<K> { Directory { nodes: Map(), positions: [] } }
 
+// Gives each of a Map's keys the node whose number is its position there.
+pub fn Directory.of(take keys: Map<K, u32>) -> Directory<K> {
+  var nodes = take keys
+  positions = number_by_position(edit nodes)
+  Directory { nodes, positions }
+}
+
 pub fn Directory.key(self, node: Node) -> read K {
   claim if @is_occupied(node) { @nodes.get(result) == node }
 
@@ -60,12 +67,17 @@ pub fn Directory.renumber(edit self) {
   claim every key: K { @nodes.get(key) == (old @nodes).position(key) }
   claim every node: Node { @is_occupied(node) == (node < @nodes.size) }
 
-  @positions = List.filled_by(@nodes.size, position => u32(position))
-  for position in 0..@nodes.size {
-    invariant every i in 0..@nodes.size { @nodes.key_at(i) == (old @nodes).key_at(i) }
+  @positions = number_by_position(edit @nodes)
+}
 
-    @nodes.value_at(position) = u32(position)
+// Returns the positions that go with the new nodes.
+fn number_by_position<K: Key + Copy + Owned>(edit nodes: Map<K, Node>) -> List<u32> {
+  for position in 0..nodes.size {
+    invariant every i in 0..nodes.size { nodes.key_at(i) == (old nodes).key_at(i) }
+
+    nodes.value_at(position) = u32(position)
   }
 
-  @nodes.shrink_to_fit()
+  nodes.shrink_to_fit()
+  List.filled_by(nodes.size, position => u32(position))
 }

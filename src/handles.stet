@@ -14,7 +14,7 @@ pub type Count = Int where it >= 0
 type Serial = Count where it < Int.max_value()
 
 // No number is issued twice in a run, so a dead handle can't come to lead to another group.
-pub type Handle { run: Run, number: Serial }
+pub type Handle { internal readonly run: Run, number: Serial }
 
 pub Handle is Equal
 
@@ -44,7 +44,8 @@ pub proof fn text_names_one_handle(a: Handle, b: Handle) {
 // absorbed.
 type Lineage { root: Node, current: Handle, handles: Set<Handle> }
 
-// The number of the handle that a lineage began with.
+// The serial number that a lineage began with. One that begins with a restored handle takes a
+// number too, since that handle's own is only unique within its run.
 type LineageId = Int
 
 pub type Handles {
@@ -132,13 +133,26 @@ pub fn Handles.current_or_issue(edit self, root: Node) -> Handle {
   }
 
   if @current(root) is some(current) { return current }
-  id = @issued
-  @issued = next_serial(id)
+  id = @next_id()
   handle = Handle { run: @run, number: id }
-  @lineages[id] = Lineage { root, current: handle, handles: Set.of([handle]) }
-  @by_handle[handle] = id
-  @by_root[root] = id
+  @start_lineage(id, handle, root)
   handle
+}
+
+// Returns every handle that leads somewhere, with the current ones first.
+pub fn Handles.all(self) -> List<Handle> {
+  @lineages.map((_, lineage) => lineage.current) + @old_handles.keys()
+}
+
+// Has an earlier run's handle lead to a group. The first that a group gets is its current one.
+pub fn Handles.restore(edit self, handle: Handle, root: Node) {
+  if @by_root.get(root) is some(id) {
+    @lineages[id].handles.add(handle)
+    @by_handle[handle] = id
+    @old_handles.add(handle)
+  } else {
+    @start_lineage(@next_id(), handle, root)
+  }
 }
 
 // Records that two groups became the one at `root`. The keeper's handle stays current. If it has
@@ -290,6 +304,18 @@ pub fn Handles.forget_old(edit self) {
 
     _ = @forget(handle)
   }
+}
+
+fn Handles.next_id(edit self) -> Serial {
+  id = @issued
+  @issued = next_serial(id)
+  id
+}
+
+fn Handles.start_lineage(edit self, id: LineageId, handle: Handle, root: Node) {
+  @lineages[id] = Lineage { root, current: handle, handles: Set.of([handle]) }
+  @by_handle[handle] = id
+  @by_root[root] = id
 }
 
 // The smaller lineage moves into the larger, which costs amortized logarithmic time for each

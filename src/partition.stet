@@ -30,6 +30,18 @@ pub fn Partition.new() -> Partition {
   Partition { forest: Forest.new(), rosters: Rosters.new() }
 }
 
+// Given a label for each member, oldest first, returns the groups of those that share one. A
+// member's node and its birth are its position in `labels`. The Map has each label's root.
+pub fn Partition.of(labels: [u32]) -> (Partition, Map<u32, Node>) {
+  var partition = Partition.new(), roots = Map<u32, Node>()
+  for at, label in labels {
+    node = partition.add(at)
+    roots[label] = if roots.get(label) is some(group) { partition.merge(group, node) } else { node }
+  }
+
+  (partition, roots)
+}
+
 // Returns each group's root, in the order of their oldest members.
 pub fn Partition.roots_by_age(self) -> List<Node> {
   var roots = @forest.roots()

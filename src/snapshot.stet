@@ -1,0 +1,77 @@
+// The saved form of a collection, and its bytes. It has no nodes, birth numbers or counters, so it
+// keeps no trace of a removed key, and there's little in it to forge.
+import bytes { Anywhere, Bytes }
+import ./envelope
+import ./handles { Handle, Run }
+
+// Callers have stored snapshots of this version. A change to the format needs another, and has to
+// go on reading this one.
+const format_version: u32 = 1
+
+// Names a kind of key, so that a snapshot of one kind is never loaded as another.
+pub trait KeyKind { const kind: Str }
+
+Text is KeyKind { kind = "Text" }
+Int is KeyKind { kind = "Int" }
+i8 is KeyKind { kind = "i8" }
+i16 is KeyKind { kind = "i16" }
+i32 is KeyKind { kind = "i32" }
+i128 is KeyKind { kind = "i128" }
+u8 is KeyKind { kind = "u8" }
+u16 is KeyKind { kind = "u16" }
+u32 is KeyKind { kind = "u32" }
+u64 is KeyKind { kind = "u64" }
+
+// Stands for one group, within one snapshot.
+pub type Label = u32
+
+// The reader of a Map keeps its order, and refuses a key that appears twice.
+pub data Snapshot<K: Key + Copy + Owned> {
+  kind: Text,
+  run: Run,
+  // Oldest first.
+  keys: Map<K, Label>,
+  // A group's current handle comes before its old ones.
+  handles: Map<Handle, Label>,
+}
+
+Snapshot<K: Key + Copy + Owned + Bytes<For>> is Bytes
+
+pub type LoadError =
+  // The run number isn't greater than this one, which the saved collection had.
+  | stale_run(Run)
+  // The snapshot is undamaged, but its format has this version, which is probably a later one.
+  | unknown_version(u32)
+  // The bytes are damaged, aren't a snapshot, or hold another kind of key.
+  | unreadable
+
+pub LoadError is Shown {
+  fn text(self) -> Text {
+    match self {
+      :stale_run(saved) => "the run number has to be greater than the snapshot's, which is {saved}"
+      :unknown_version(version) => "the snapshot's format has an unknown version, {version}"
+      :unreadable => "the bytes aren't an undamaged snapshot of this kind of key"
+    }
+  }
+}
+
+pub fn Snapshot.encode<K: Key + Copy + Owned + Bytes<Anywhere>>(self) -> List<u8> {
+  envelope.seal(format_version, bytes.encode(self))
+}
+
+pub fn Snapshot.decode<K: Key + Copy + Owned + KeyKind + Bytes<Anywhere>>(
+  sealed: [u8],
+) -> Snapshot<K> fails LoadError {
+  opened = envelope.open(sealed) else fail :unreadable
+  if opened.version != format_version { fail :unknown_version(opened.version) }
+  snapshot = bytes.try_decode<Snapshot<K>>(opened.contents) else fail :unreadable
+  if snapshot.kind != K.kind or not snapshot.has_sound_handles() { fail :unreadable }
+  snapshot
+}
+
+// A handle from a later run could be issued again, and one without a group could come to lead to
+// any.
+fn Snapshot.has_sound_handles(self) -> Bool {
+  labels = Set.of(@keys.values())
+  @handles.all((handle, label) => handle.run <= @run and labels.has(label))
+}
