@@ -25,7 +25,8 @@ u64 is KeyKind { kind = "u64" }
 // Stands for one group, within one snapshot.
 pub type Label = u32
 
-// The reader of a Map keeps its order, and refuses a key that appears twice.
+// The fields' names are part of the format. The reader of a Map keeps its order, and refuses a key
+// that appears twice.
 pub data Snapshot<K: Key + Copy + Owned> {
   kind: Text,
   run: Run,

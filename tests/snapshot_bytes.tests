@@ -1,0 +1,172 @@
+// What loading makes of stored, damaged and forged bytes.
+import bytes { Bytes }
+import codec
+import crc
+import groups { Groups, Handle }
+import ./helpers { groups_of, listing }
+import ./meters { bytes_held, with_own_heap }
+
+// It has two groups, a current handle, an old one and a vacant node.
+fn sample() -> List<u8> {
+  var people = groups_of("ann, bo, cy, di, ed")
+  for name in ["ann", "cy"] { _ = people.handle_of(name) }
+  for (a, b) in [("ann", "cy"), ("ann", "ed"), ("bo", "di")] { people.merge(a, b) }
+  people.remove("ann")
+  people.save()
+}
+
+// Callers have stored bytes like those in the next two tests. Never change them.
+test "the first version's snapshot of text keys still loads" {
+  saved = try codec.from_hex(
+    "4752505300000001000000000000002b84503bcd5f076487f144546578746443353a300143353a3101056842626f"
+      + "0042637901426469004265640194626471"
+  )
+  expect Groups<Text>.load(saved, run: 5) fails :stale_run(5)
+  people = Groups<Text>.load(saved, run: 6)
+  expect listing(people) == "bo di, cy ed" and people.old_handle_count() == 1
+  expect people.group(try Handle.read("5:1"))?.members() == ["cy", "ed"]
+  expect people.current_handle(try Handle.read("5:1")) == Handle.read("5:0")
+}
+
+test "the first version's snapshot of whole numbers still loads" {
+  saved = try codec.from_hex(
+    "4752505300000001000000000000002684503bcd5f076487f143496e7462442d323a300121661fffffffffffffff"
+      + "7f002001192c0100f5a85388"
+  )
+  numbers = Groups<Int>.load(saved, run: -1)
+  expect numbers.groups().map(group => group.members()) == [[Int.max_value(), 300].list(), [-1]]
+  expect numbers.group(try Handle.read("-2:0"))?.members() == [-1]
+}
+
+test "a snapshot that's cut short, added to or asked for other keys is unreadable" {
+  saved = sample()
+  for size in 0..saved.size {
+    expect Groups<Text>.load(saved[..size], run: 1) fails :unreadable
+  }
+
+  expect Groups<Text>.load(saved + [0], run: 1) fails :unreadable
+  expect Groups<Int>.load(saved, run: 1) fails :unreadable
+  expect Groups<Text>.load(saved, run: 1).key_count() == 4
+}
+
+test "a snapshot with any one byte changed is unreadable" {
+  saved = sample()
+  for at in 0..saved.size {
+    for flip in 1..256 {
+      var changed = copy saved
+      changed[at] ^= u8(flip)
+      expect Groups<Text>.load(changed, run: 1) fails :unreadable
+    }
+  }
+}
+
+// Gives any contents the right size and checksum, as a forger would.
+fn sealed(contents: [u8], version: u32 = 1) -> List<u8> {
+  var out = copy "GRPS".bytes
+  out.put_be32(version)
+  out.put_be64(u64(contents.size))
+  out.extend(contents)
+  out.put_be32(crc.crc32c(0, out))
+  out
+}
+
+fn contents_of(saved: [u8]) -> [u8] { saved[16..saved.size - 4] }
+
+test "an undamaged snapshot of another version says so, whatever it holds" {
+  version: u32 = each(0, 2, u32.max_value())
+  expect Groups<Text>.load(sealed("anything", version), run: 0) fails :unknown_version(version)
+}
+
+data Forgery { kind: Text = "Text", run: Int, keys: Map<Text, u32>, handles: Map<Text, u32> }
+Forgery is Bytes
+
+// Each key and each handle comes with its group's label.
+fn forged(run: Int, keys: List<(Text, u32)>, handles: List<(Text, u32)>) -> List<u8> {
+  sealed(bytes.encode(Forgery { run, keys: Map.of_pairs(keys), handles: Map.of_pairs(handles) }))
+}
+
+test "a forged handle is refused if it has no group, or could be issued again" {
+  expect Groups<Text>.load(forged(3, [("ann", 0)], [("3:0", 0)]), run: 4).key_count() == 1
+  expect Groups<Text>.load(forged(3, [("ann", 0)], [("3:0", 1)]), run: 4) fails :unreadable
+  expect Groups<Text>.load(forged(3, [("ann", 0)], [("4:0", 0)]), run: 4) fails :unreadable
+}
+
+test "a forgery that names a key or a handle twice is refused" {
+  (second, first) = each(("bob", "ann"), ("0:1", "0:0"))
+  saved = forged(0, [("ann", 0), ("bob", 1)], [("0:0", 0), ("0:1", 1)])
+  expect Groups<Text>.load(
+    sealed(contents_of(saved).replace(second, first)),
+    run: 1,
+  ) fails :unreadable
+}
+
+test "huge labels and serial numbers take no room, and don't bring a limit nearer" {
+  label = u32.max_value()
+  saved = forged(Int.max_value() - 1, [("ann", label)], [("0:9223372036854775806", label)])
+  with_own_heap(() => {
+    start = bytes_held()
+    var people = Groups<Text>.load(saved, run: Int.max_value())
+    expect bytes_held() - start < 4000
+    expect_sound(edit people)
+  })
+}
+
+test "a forged count is refused before room is made for it" {
+  empty = forged(0, [], [])
+  for at, byte in contents_of(empty) {
+    if byte != 0x60 { continue }
+
+    // In place of an empty Map, one that says it has about two billion entries.
+    contents = contents_of(empty)
+    huge = concat([contents[..at], [0x7b, 0xfe, 0xff, 0xff, 0xff], contents[at + 1..]])
+    with_own_heap(() => {
+      expect Groups<Text>.load(sealed(huge), run: 1) fails :unreadable
+    })
+  }
+
+  expect contents_of(empty).count(byte => byte == 0x60) == 2
+}
+
+// Checks that the groups share out the keys, and that the collection can be used up.
+fn expect_sound(edit people: Groups<Text>) {
+  groups = people.groups().map(group => group.members())
+  names = groups.flat_map(members => copy members)
+  expect groups.size == people.group_count() and Set.of(names).size == people.key_count()
+  expect names.size == people.key_count() and people.stored_nodes() == names.size
+  for members in groups {
+    expect people.group(people.handle_of(members[0]))?.members() == members
+  }
+
+  people.add("a newcomer")
+  for name in names { people.merge("a newcomer", name) }
+  expect people.group_of("a newcomer")?.members().last() == "a newcomer"
+  for name in names + ["a newcomer"] { expect people.remove(name) }
+  expect people.group_count() == 0 and people.old_handle_count() == 0
+}
+
+test "contents with any one byte forged are refused, or give a sound collection" {
+  contents = copy contents_of(sample())
+  at = each(0..contents.size)
+  for flip in 0..256 {
+    var changed = copy contents
+    changed[at] ^= u8(flip)
+    var people = Groups<Text>.load(sealed(changed), run: 1000) catch _ {
+      expect flip != 0
+      continue
+    }
+
+    expect_sound(edit people)
+  }
+}
+
+test "contents with any run of bytes forged are refused, or give a sound collection" (
+  at: u8,
+  removed: u8,
+  added: List<u8>,
+) {
+  contents = copy contents_of(sample())
+  start = at % contents.size
+  changed = concat([contents[..start], added, contents[min(start + removed, contents.size)..]])
+  var people = Groups<Text>.load(sealed(changed), run: Int.max_value()) catch _ { return }
+  expect_sound(edit people)
+}
