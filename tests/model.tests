@@ -8,8 +8,17 @@ type Member { key: u8, label: Label }
 // A handle that was given out. It has no label once it leads nowhere.
 type Issued { handle: Handle, label: Label?, is_current: Bool }
 
+// A snapshot, with what the plain version held at the time.
+type Save { snapshot: List<u8>, members: List<Member>, issued: List<Issued> }
+
 // The members are in the order that they were added.
-type Model { members: List<Member> = [], issued: List<Issued> = [], last_label: Label = 0 }
+type Model {
+  members: List<Member> = [],
+  issued: List<Issued> = [],
+  last_label: Label = 0,
+  saves: List<Save> = [],
+  last_run: Int = 0,
+}
 
 fn Model.label(self, key: u8) -> Label? { @members.first_where(member => member.key == key)?.label }
 
@@ -49,6 +58,14 @@ fn Model.merge(edit self, keeper: Label, absorbed: Label) {
   }
 }
 
+// The handles that were given out since the save are still asked about, and have to lead nowhere.
+fn Model.go_back_to(edit self, save: Save) {
+  @members = save.members
+  for at in 0..@issued.size {
+    @issued[at] = save.issued.get(at) else Issued { ..@issued[at], label: none }
+  }
+}
+
 type Step =
   | add(u8)
   | remove(u8)
@@ -58,6 +75,8 @@ type Step =
   | ask_for_handle(u8)
   | forget_handle(u8)
   | forget_old_handles
+  | save
+  | load(u8)
 
 fn take_step(edit real: Groups<u8>, edit model: Model, step: Step) {
   match step {
@@ -112,6 +131,15 @@ fn take_step(edit real: Groups<u8>, edit model: Model, step: Step) {
       for edit issued in model.issued {
         if not issued.is_current { issued.label = none }
       }
+    }
+    :save =>
+      model.saves.push(Save { snapshot: real.save(), members: model.members, issued: model.issued })
+    :load(pick) => if model.saves.get(model.saves.size - 1 - pick) is some(save) {
+      model.last_run += 1
+      real = Groups<u8>.load(save.snapshot, model.last_run)
+      model.go_back_to(save)
+      expect real.stored_nodes() == real.key_count()
+      expect real.groups().all(group => group.vacant_nodes() == 0)
     }
   }
 
@@ -185,6 +213,20 @@ test "a population that swells and shrinks gives the plain version's answers" {
   var real = Groups<u8>.new(), model = Model {}, rng = random.new(u64(each(0..8)))
   for at in 0..900 {
     take_step(edit real, edit model, random_step(edit rng, key_limit, at % 300 < 170))
+    expect_same_answers(real, model, key_limit)
+  }
+}
+
+test "a population that's saved, and goes back to any of its saves, gives the plain version's answers" {
+  key_limit: u8 = 16
+  var real = Groups<u8>.new(), model = Model {}, rng = random.new(u64(each(0..8)))
+  for at in 0..600 {
+    take_step(edit real, edit model, match rng.below(20) {
+      0 | 1 => :save
+      2 => :load(u8(rng.below(3)))
+      else => random_step(edit rng, key_limit, at % 200 < 140)
+    })
+
     expect_same_answers(real, model, key_limit)
   }
 }
