@@ -9,6 +9,14 @@ fn timed<E>(name: Str, calls: Int, call: fn(Int) fails E) fails E {
   Console.print("{name.pad_end(36)}{nanoseconds.with_commas().pad_start(14)} ns")
 }
 
+fn time_restart(numbers: Groups<Int>) {
+  var saved = List<u8>(), loaded = Groups<Int>.new()
+  timed("groups, all of them", 1, _ => { _ = numbers.groups() })
+  timed("save", 1, _ => { saved = numbers.save() })
+  timed("load", 1, _ => { loaded = Groups<Int>.load(saved, run: 1) })
+  Console.print("{loaded.group_count()} groups were saved in {saved.size} bytes")
+}
+
 fn time_random_calls(count: Int) {
   var numbers = Groups<Int>.new(), rng = random.new(1), together = 0
   timed("add", count, key => { numbers.add(key) })
@@ -19,6 +27,7 @@ fn time_random_calls(count: Int) {
 
   timed("move", count, _ => { numbers.move(rng.below(count), rng.below(count)) })
   timed("split_off", count, _ => { numbers.split_off(rng.below(count)) })
+  time_restart(numbers)
 
   var keys = List.filled_by(count, key => key)
   rng.shuffle(edit keys)
@@ -33,6 +42,8 @@ fn time_one_large_group(count: Int) {
     numbers.add(key)
     _ = numbers.handle_of(key)
   })
+
+  time_restart(numbers)
 
   var first = 0, half = 1
   timed("merge equal groups with handles", count - 1, _ => {

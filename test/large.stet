@@ -54,7 +54,54 @@ fn outlive_a_long_chain() {
   check(handles.count(handle => numbers.group(handle) is not none) == 1, "one handle is current")
 }
 
+fn save_what_is_left_of_a_million() {
+  var numbers = Groups<Int>.new()
+  for key in 0..1_000_000 {
+    numbers.add(key)
+    numbers.merge(0, key)
+  }
+
+  for key in 0..999_990 { numbers.remove(key) }
+  saved = numbers.save()
+  check(saved.size < 1000, "a snapshot follows the live keys")
+  groups =
+    Groups<Int>.load(saved, run: 1).groups().map(group => (group.members(), group.vacant_nodes()))
+  check(groups == [(List.filled_by(10, at => 999_990 + at), 0)], "the last ten are loaded")
+}
+
+// A pair's second key has an old handle, and its first a current one.
+fn restart_with_a_million_handles() {
+  var numbers = singletons()
+  handles = List.filled_by(key_count, key => numbers.handle_of(key))
+  for key in 0..key_count by 2 { numbers.merge(key, key + 1) }
+
+  loaded = Groups<Int>.load(numbers.save(), run: 1)
+  check(loaded.group_count() == key_count / 2, "the groups are loaded")
+  check(loaded.old_handle_count() == key_count / 2, "the old handles are loaded")
+  for at, group in loaded.groups() {
+    check(group.members() == [2 * at, 2 * at + 1], "the ages are loaded")
+    check(loaded.current_handle(handles[2 * at + 1]) == handles[2 * at], "old handles work")
+  }
+}
+
+// Hashing the oldest key once for each member would take hours.
+fn restart_with_a_huge_oldest_key() {
+  var people = Groups<Text>.new()
+  for key in ["a".repeat(1 << 24), "0"] { people.add(key) }
+  people.merge("a".repeat(1 << 24), "0")
+  for key in 1..key_count {
+    people.add("{key}")
+    people.merge("0", "{key}")
+  }
+
+  loaded = Groups<Text>.load(people.save(), run: 1)
+  check(loaded.group_of("0")?.size() == key_count + 1, "the group is loaded")
+}
+
 fn main() {
   hollow_out_a_tall_tree()
   outlive_a_long_chain()
+  save_what_is_left_of_a_million()
+  restart_with_a_million_handles()
+  restart_with_a_huge_oldest_key()
 }

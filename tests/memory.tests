@@ -1,5 +1,6 @@
 // `stored_nodes()` only counts the forest's slots. These tests count every byte on the heap.
 import groups { Groups, Handle }
+import tasks
 import ./meters { bytes_held, with_own_heap }
 
 // A node takes about 120 bytes in all the tables. A key may have four, in lists that are half full.
@@ -151,4 +152,36 @@ test "a group can absorb others forever, if its caller forgets their handles" {
       expect bytes_held() - start <= bytes_per_key + bytes_per_handle + spare_bytes
     }
   })
+}
+
+test "a loaded collection's bytes follow its population down" {
+  var numbers = singletons(), handles = empty_handle_list()
+  absorb_with_handles(edit numbers, edit handles)
+  saved = numbers.save()
+  with_own_heap(() => {
+    start = bytes_held()
+    var loaded = Groups<Int>.load(saved, run: 1)
+    expect bytes_held() - start <= (bytes_per_key + bytes_per_handle) * peak
+    loaded.forget_old_handles()
+    for key in 0..peak {
+      loaded.remove(key)
+      expect bytes_held() - start
+        <= bytes_per_key * loaded.key_count() + bytes_per_handle + spare_bytes
+    }
+  })
+}
+
+// Short keys and handles make a snapshot as dense as it can be. The limit is on the peak.
+test "loading takes memory in proportion to the snapshot's length" {
+  count = each(1, 100, peak + 1)
+  has_handles = each(true, false)
+  var numbers = Groups<Int>.new()
+  for key in 0..count {
+    numbers.add(key)
+    if has_handles { _ = numbers.handle_of(key) } else { numbers.merge(0, key) }
+  }
+
+  saved = numbers.save()
+  limits = tasks.Limits { memory: 100 * saved.size + 20_000 }
+  expect tasks.isolated(limits: limits, () => Groups<Int>.load(saved, run: 1).key_count()) == count
 }

@@ -120,6 +120,21 @@ test "listing the groups stays cheap for each key" {
   })
 }
 
+test "saving and loading stay cheap for each key and handle" {
+  group_size = each(1, 64, 1 << 12)
+  expect_logarithmic(count => {
+    var numbers = singletons(count)
+    for key in 0..count {
+      _ = numbers.handle_of(key)
+      numbers.merge(key - key % group_size, key)
+    }
+
+    steps_of(() => {
+      expect Groups<Int>.load(numbers.save(), run: 1).key_count() == count
+    })
+  })
+}
+
 // Every call that names a few keys or none, apart from `add`, which comes before each of these.
 type Call =
   | remove
