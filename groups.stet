@@ -4,6 +4,7 @@ pub module
 
 import bytes { Anywhere, Bytes }
 import ./src/directory { Directory }
+import ./src/envelope
 import ./src/forest { Node, merged }
 import ./src/handles { Handles }
 import ./src/limits { new_node, next_rank, next_serial }
@@ -11,7 +12,7 @@ import ./src/partition { Partition }
 import ./src/rosters { Birth }
 import ./src/snapshot { Label, Snapshot }
 
-part src/saving, src/terms
+part src/proofs/saving, src/saving, src/terms
 
 // Storage is compacted when it has room for more nodes than this for each key. At most two for each
 // key are in use, so a compaction frees at least half, and the removals before it pay for it.
@@ -106,16 +107,31 @@ pub fn Groups.load<K: Key + Copy + Owned + KeyKind + Bytes<Anywhere>>(
 ) -> Groups<K> fails LoadError {
   claim terminates
   claim never panics except [new_node, next_rank, next_serial]
+  claim if succeeds { result.is_freshly_loaded(run) }
+  claim envelope.is_intact(saved) or fails :unreadable
+  claim every source: Groups<K> {
+    if source.is_saved_in(saved) {
+      if run <= source.run() {
+        fails :stale_run(_)
+      } else {
+        succeeds and result.is_reload_of(source)
+      }
+    }
+  }
 
   contents = Snapshot<K>.decode(saved)
   if run <= contents.run { fail :stale_run(contents.run) }
-  restored(contents, run)
+  spec decoded = contents
+  loaded = restored(contents, run)
+  proof loading_undoes_saving(loaded, decoded)
+  loaded
 }
 
 // Returns a snapshot of the keys, their ages, their groups and the handles that work.
 pub fn Groups.save<K: Key + Copy + Owned + KeyKind + Bytes<Anywhere>>(self) -> List<u8> {
   claim terminates
   claim never panics
+  claim @is_saved_in(result) and envelope.is_intact(result)
 
   @to_snapshot(K.kind).encode()
 }
@@ -138,6 +154,7 @@ pub fn Groups.group_count(self) -> Size {
 pub fn Groups.old_handle_count(self) -> Size {
   claim terminates
   claim never panics
+  claim @handles.counts_old(result)
 
   @handles.old_count()
 }
@@ -184,8 +201,25 @@ pub fn Groups.group_of(self, key: K) -> Group<K>? {
 pub fn Groups.groups(self) -> List<Group<K>> {
   claim terminates
   claim never panics
+  claim result.size == @group_count() and every group in result { identical(group.groups, self) }
+  claim every key: K {
+    @has(key) == any group in result { group.includes(key) }
+  }
 
-  @partition.roots_by_age().map(root => Group { groups: self, root })
+  claim result.all_distinct(group => group.root)
+  claim every i in 1..result.size { @born(result[i - 1].oldest()) <= @born(result[i].oldest()) }
+
+  roots = @partition.roots_by_age()
+  groups = roots.map(root => Group { groups: self, root })
+  prove every key: K {
+    if @root(key) is some(root) { roots.find(root) is some(i) and groups[i].includes(key) }
+  }
+
+  prove every group in groups {
+    @born(group.oldest()) == @partition.rosters.first_birth(group.root)
+  }
+
+  groups
 }
 
 // Adds a key in a group of its own. Returns false, and changes nothing, if it's already there.

@@ -17,6 +17,19 @@ pub fn use_int_and_text_keys(number: Int, name: Text) {
   make_every_call(name)
 }
 
+// What was saved always loads under a greater run number, and then answers as it did.
+fn restart<K: Key + Copy + Owned + KeyKind + Bytes<Anywhere>>(
+  before: Groups<K>,
+  run: Int,
+) -> Groups<K> {
+  claim fails == (run <= before.run())
+  claim if succeeds {
+    result.is_reload_of(before) and result.is_freshly_loaded(run)
+  }
+
+  Groups<K>.load(before.save(), run)
+}
+
 fn make_every_call<K: Key + Copy + Owned + KeyKind + Bytes<Anywhere>>(key: K) {
   var keys = Groups<K>.new()
   keys.add(key)
@@ -34,5 +47,5 @@ fn make_every_call<K: Key + Copy + Owned + KeyKind + Bytes<Anywhere>>(key: K) {
   keys.forget_handle(handle)
   keys.forget_old_handles()
   keys.remove(key)
-  _ = Groups<K>.load(keys.save(), run: 1)
+  _ = restart(keys, run: 1)
 }

@@ -18,6 +18,10 @@ pub fn Directory.new() -> Directory<K> { Directory { nodes: Map(), positions: []
 
 // Gives each of a Map's keys the node whose number is its position there.
 pub fn Directory.of(take keys: Map<K, u32>) -> Directory<K> {
+  claim result.nodes.size == (old keys).size and result.capacity() == result.nodes.size
+  claim every key: K { result.nodes.get(key) == (old keys).position(key) }
+  claim every node: Node { result.is_occupied(node) == (node < result.nodes.size) }
+
   var nodes = take keys
   positions = number_by_position(edit nodes)
   Directory { nodes, positions }

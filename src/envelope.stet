@@ -11,7 +11,7 @@ const checksum_size = 4
 pub data Envelope { version: u32, contents: [u8] }
 
 pub fn seal(version: u32, contents: [u8]) -> List<u8> {
-  claim is_intact(result) and holds(result, version, contents)
+  claim is_intact(result) and version_of(result) == version and contents_of(result) == contents
 
   var sealed = List<u8>()
   sealed.put_be32(magic)
@@ -25,7 +25,9 @@ pub fn seal(version: u32, contents: [u8]) -> List<u8> {
 // Returns none if the bytes are damaged, or were never an envelope.
 pub fn open(sealed: [u8]) -> Envelope? {
   claim (result is not none) == is_intact(sealed)
-  claim if result is some(envelope) { holds(sealed, envelope.version, envelope.contents) }
+  claim if result is some(envelope) {
+    envelope.version == version_of(sealed) and envelope.contents == contents_of(sealed)
+  }
 
   end = sealed.size - checksum_size
   if end < header_size or sealed.load_be32(0) != magic { return none }
@@ -41,8 +43,16 @@ pub spec fn is_intact(sealed: [u8]) -> Bool {
     and sealed.load_be32(sealed.size - 4) == crc.crc32c_of(0, sealed[..sealed.size - 4])
 }
 
-pub spec fn holds(sealed: [u8], version: u32, contents: [u8]) -> Bool {
-  sealed.size >= 20 and sealed.load_be32(4) == version and sealed[16..sealed.size - 4] == contents
+pub spec fn version_of(sealed: [u8]) -> u32 {
+  require is_intact(sealed)
+
+  sealed.load_be32(4)
+}
+
+pub spec fn contents_of(sealed: [u8]) -> [u8] {
+  require is_intact(sealed)
+
+  sealed[16..sealed.size - 4]
 }
 
 pub proof fn cutting_shows(sealed: [u8], size: Int) {

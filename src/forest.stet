@@ -109,6 +109,13 @@ pub fn Forest.roots(self) -> List<Node> {
 
   var roots = List<Node>()
   for node, slot in @slots {
+    invariant every root: Node {
+      roots.has(root) == (root < node and @slots[root].members > 0)
+    }
+
+    invariant roots.all_distinct(root => root)
+      and roots.size == @slots[..node].count(each => each.members > 0)
+
     if slot.members > 0 { roots.push(u32(node)) }
   }
 

@@ -40,6 +40,8 @@ pub proof fn text_names_one_handle(a: Handle, b: Handle) {
   claim ("{a}" == "{b}") == (a == b)
 }
 
+pub spec fn Handle.is_before(self, run: Run) -> Bool { @run < run }
+
 // All the handles that lead to one group: its current one, and those of the groups that it
 // absorbed.
 type Lineage { root: Node, current: Handle, handles: Set<Handle> }
@@ -101,6 +103,8 @@ spec fn Handles.has_sound_lineages(self) -> Bool {
 pub fn Handles.new(run: Run) -> Handles {
   claim result.is_valid() and every handle: Handle { result.root(handle) is none }
   claim result.run == run
+    and result.issued == 0
+    and every root: Node { result.current(root) is none }
 
   Handles { run }
 }
@@ -116,6 +120,12 @@ pub fn Handles.current(self, root: Node) -> Handle? {
 }
 
 pub fn Handles.old_count(self) -> Size { @old_handles.size }
+
+// Whether this is how many old handles there are.
+pub spec fn Handles.counts_old(self, count: Int) -> Bool {
+  count == @old_handles.size
+    and every handle: Handle { @old_handles.has(handle) == @is_old(handle) }
+}
 
 pub fn Handles.current_or_issue(edit self, root: Node) -> Handle {
   proved require @is_valid()
@@ -141,11 +151,29 @@ pub fn Handles.current_or_issue(edit self, root: Node) -> Handle {
 
 // Returns every handle that leads somewhere, with the current ones first.
 pub fn Handles.all(self) -> List<Handle> {
+  proved require @is_valid()
+  claim every handle: Handle { result.has(handle) == (@root(handle) is not none) }
+  claim result.all_distinct(handle => handle)
+  claim every j in 0..result.size {
+    every i in 0..j { @is_old(result[j]) or not @is_old(result[i]) }
+  }
+
   @lineages.map((_, lineage) => lineage.current) + @old_handles.keys()
 }
 
 // Has an earlier run's handle lead to a group. The first that a group gets is its current one.
 pub fn Handles.restore(edit self, handle: Handle, root: Node) {
+  proved require @is_valid() and handle.run < @run and @root(handle) is none
+  claim @is_valid() and @issued <= old @issued + 1
+  claim every other: Handle {
+    @root(other) == if other == handle { some(root) } else { (old self).root(other) }
+  }
+
+  claim @current(root) == ((old self).current(root) else handle)
+  claim every other: Node {
+    other == root or @current(other) == (old self).current(other)
+  }
+
   if @by_root.get(root) is some(id) {
     @lineages[id].handles.add(handle)
     @by_handle[handle] = id
@@ -256,6 +284,7 @@ pub fn Handles.renumber(edit self, new_roots: [Node?]) {
       @lineages.position(id) is some(i) and i < at and @lineages.value_at(i).root == node
     }
 
+    prove (old self).root(@lineages.value_at(at).current) == @lineages.value_at(at).root
     root = new_roots[@lineages.value_at(at).root] else panic("a handle's group has members")
     @lineages.value_at(at).root = root
     @by_root[root] = @lineages.key_at(at)

@@ -33,8 +33,13 @@ pub fn Partition.new() -> Partition {
 // Given a label for each member, oldest first, returns the groups of those that share one. A
 // member's node and its birth are its position in `labels`. The Map has each label's root.
 pub fn Partition.of(labels: [u32]) -> (Partition, Map<u32, Node>) {
+  claim result.0.is_grouping_of(labels, result.1) and not result.0.forest.has_free_nodes()
+
   var partition = Partition.new(), roots = Map<u32, Node>()
   for at, label in labels {
+    invariant partition.is_grouping_of(labels[..at], roots)
+      and not partition.forest.has_free_nodes()
+
     node = partition.add(at)
     roots[label] = if roots.get(label) is some(group) { partition.merge(group, node) } else { node }
   }
@@ -44,9 +49,22 @@ pub fn Partition.of(labels: [u32]) -> (Partition, Map<u32, Node>) {
 
 // Returns each group's root, in the order of their oldest members.
 pub fn Partition.roots_by_age(self) -> List<Node> {
-  var roots = @forest.roots()
-  roots.sort_by_int(root => @rosters.birth(@rosters.oldest(root)))
-  roots
+  claim every root: Node { result.has(root) == @has_group(root) }
+  claim result.all_distinct(root => root) and result.size == @forest.tree_count
+  claim every i in 1..result.size {
+    @rosters.first_birth(result[i - 1]) <= @rosters.first_birth(result[i])
+  }
+
+  roots = @forest.roots()
+  var dated = roots.map(root => (@rosters.birth(@rosters.oldest(root)), root))
+  spec unsorted = dated
+  prove every root in roots { unsorted.has((@rosters.first_birth(root), root)) }
+  dated.sort_by_int(pair => pair.0)
+  prove every pair in dated {
+    pair.0 == @rosters.first_birth(pair.1) and @has_group(pair.1)
+  }
+
+  dated.map(pair => pair.1)
 }
 
 pub fn Partition.find_and_tidy(edit self, member: Node) -> Node {
@@ -168,4 +186,17 @@ pub spec fn Partition.is_renumbering_of(
       if root is some(group) { group < members.size and @has_group(group) }
     })
     and forest.is_one_to_one(new_roots)
+}
+
+// Each label's members are one group, which has its root in `roots`, and there are no other nodes.
+pub spec fn Partition.is_grouping_of(self, labels: [u32], roots: Map<u32, Node>) -> Bool {
+  @population() == labels.size
+    and @forest.capacity() == labels.size
+    and (every node in 0..labels.size { @born(node) == node })
+    and (every node, label in labels { roots.has(label) and @home(node) == roots.get(label) })
+    and (every label: u32 {
+      if roots.get(label) is some(root) {
+        root < labels.size and @has_group(root) and labels[root] == label
+      }
+    })
 }

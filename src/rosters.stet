@@ -36,6 +36,11 @@ pub spec fn Rosters.born(self, node: Int) -> Int {
   if 0 <= node < @entries.size { @entries[node].birth } else { 0 }
 }
 
+// The birth of a roster's oldest member.
+pub spec fn Rosters.first_birth(self, root: Node) -> Int {
+  if root < @tops.size and @tops[root] is some(top) { @born(top) } else { 0 }
+}
+
 pub spec fn Rosters.has_members(self, root: Node) -> Bool {
   any node: Node { @home(node) == root }
 }
@@ -53,7 +58,7 @@ pub fn Rosters.birth(self, member: Node) -> Birth { @entries[member].birth }
 
 pub fn Rosters.oldest(self, root: Node) -> Node {
   proved require @is_valid() and @has_members(root)
-  claim @home(result) == root
+  claim @home(result) == root and @born(result) == @first_birth(root)
   claim every node: Node {
     if @home(node) == root { @born(result) <= @born(node) }
   }

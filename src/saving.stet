@@ -4,15 +4,49 @@ part of groups
 
 // A group's label is its position in the list of groups.
 fn Groups.to_snapshot(self, kind: Str) -> Snapshot<K> {
+  claim @is_described_by(result)
+    and result.is_sound()
+    and result.kind == kind
+    and result.run == @run()
+
   roots = Set.of(@partition.roots_by_age())
+  saved = Snapshot {
+    kind,
+    run: @handles.run,
+    keys: @labeled_keys(roots),
+    handles: @labeled_handles(roots),
+  }
+
+  proof labeling_describes(self, saved, roots)
+  saved
+}
+
+fn Groups.labeled_keys(self, roots: Set<Node>) -> Map<K, Label> {
+  proved require @has_roots(roots)
+  claim @has_labeled_keys(result, roots)
+
   var members = @directory.nodes.values()
   members.sort_by_int(member => @partition.rosters.birth(member))
+  prove every member in members { @directory.is_occupied(member) }
+  prove members.all_distinct(member => copy @directory.key(member))
+  prove every key: K {
+    if @directory.nodes.get(key) is some(node) { members.has(node) and @directory.key(node) == key }
+  }
+
   keys = Map.of(
     members,
     member => (copy @directory.key(member), label_of(@partition.forest.find(member), roots)),
   )
-  handles = Map.of(@handles.all(), handle => (handle, label_of(@handles.root(handle), roots)))
-  Snapshot { kind, run: @handles.run, keys, handles }
+  prove keys.size == members.size
+  prove every i, member in members { @directory.nodes.get(keys.key_at(i)) == member }
+  keys
+}
+
+fn Groups.labeled_handles(self, roots: Set<Node>) -> Map<Handle, Label> {
+  proved require @has_roots(roots)
+  claim @has_labeled_handles(result, roots)
+
+  Map.of(@handles.all(), handle => (handle, label_of(@handles.root(handle), roots)))
 }
 
 fn label_of(root: Node?, roots: Set<Node>) -> Label {
@@ -21,9 +55,32 @@ fn label_of(root: Node?, roots: Set<Node>) -> Label {
 }
 
 fn restored<K: Key + Copy + Owned>(take saved: Snapshot<K>, run: Int) -> Groups<K> {
+  proved require saved.is_sound() and saved.run < run
+  claim result.is_described_by(old saved) and result.is_freshly_loaded(run)
+
   (partition, roots) = Partition.of(saved.keys.values())
   var handles = Handles.new(run)
-  for handle, label in saved.handles { handles.restore(handle, roots[label]) }
+  for at in 0..saved.handles.size {
+    invariant handles.is_valid() and handles.run == run and handles.issued <= at
+    invariant every handle: Handle {
+      handles.root(handle)
+        == if saved.handles.position(handle) is some(i) and i < at {
+          roots.get(saved.handles.value_at(i))
+        } else {
+          none
+        }
+    }
+
+    invariant every i in 0..at {
+      roots.get(saved.handles.value_at(i)) is some(root)
+        and handles.current(root) is some(current)
+        and saved.handles.position(current) is some(first)
+        and first <= i
+    }
+
+    handles.restore(saved.handles.key_at(at), roots[saved.handles.value_at(at)])
+  }
+
   next_birth = saved.keys.size
   Groups { directory: Directory.of(take saved.keys), partition, handles, next_birth }
 }

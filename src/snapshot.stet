@@ -57,12 +57,22 @@ pub LoadError is Shown {
 }
 
 pub fn Snapshot.encode<K: Key + Copy + Owned + Bytes<Anywhere>>(self) -> List<u8> {
+  claim @is_spelled_by(result)
+
   envelope.seal(format_version, bytes.encode(self))
 }
 
 pub fn Snapshot.decode<K: Key + Copy + Owned + KeyKind + Bytes<Anywhere>>(
   sealed: [u8],
 ) -> Snapshot<K> fails LoadError {
+  claim if succeeds { result.is_sound() and result.kind == K.kind }
+  claim envelope.is_intact(sealed) or fails :unreadable
+  claim every saved: Snapshot<K> {
+    if saved.is_spelled_by(sealed) and saved.is_sound() and saved.kind == K.kind {
+      succeeds and result.is_like(saved)
+    }
+  }
+
   opened = envelope.open(sealed) else fail :unreadable
   if opened.version != format_version { fail :unknown_version(opened.version) }
   snapshot = bytes.try_decode<Snapshot<K>>(opened.contents) else fail :unreadable
@@ -73,6 +83,28 @@ pub fn Snapshot.decode<K: Key + Copy + Owned + KeyKind + Bytes<Anywhere>>(
 // A handle from a later run could be issued again, and one without a group could come to lead to
 // any.
 fn Snapshot.has_sound_handles(self) -> Bool {
+  claim result == @is_sound()
+
   labels = Set.of(@keys.values())
   @handles.all((handle, label) => handle.run <= @run and labels.has(label))
+}
+
+// Unlike `==`, this goes by the order of the entries too.
+pub spec fn Snapshot.is_like(self, other: Snapshot<K>) -> Bool {
+  @run == other.run
+    and identical(@keys.entry_list(), other.keys.entry_list())
+    and identical(@handles.entry_list(), other.handles.entry_list())
+}
+
+pub spec fn Snapshot.is_sound(self) -> Bool {
+  every handle, label in @handles { handle.run <= @run and @keys.values().has(label) }
+}
+
+pub spec fn Snapshot.is_spelled_by<K: Key + Copy + Owned + Bytes<Anywhere>>(
+  self,
+  sealed: [u8],
+) -> Bool {
+  envelope.is_intact(sealed)
+    and envelope.version_of(sealed) == format_version
+    and bytes.spells(envelope.contents_of(sealed), self)
 }
