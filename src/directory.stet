@@ -76,11 +76,7 @@ pub fn Directory.renumber(edit self) {
 
 // Returns the positions that go with the new nodes.
 fn number_by_position<K: Key + Copy + Owned>(edit nodes: Map<K, Node>) -> List<u32> {
-  for position in 0..nodes.size {
-    invariant every i in 0..nodes.size { nodes.key_at(i) == (old nodes).key_at(i) }
-
-    nodes.value_at(position) = u32(position)
-  }
+  for position in 0..nodes.size { nodes.value_at(position) = u32(position) }
 
   nodes.shrink_to_fit()
   List.filled_by(nodes.size, position => u32(position))
