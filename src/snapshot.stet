@@ -25,8 +25,7 @@ u64 is KeyKind { kind = "u64" }
 // Stands for one group, within one snapshot.
 pub type Label = u32
 
-// The fields' names are part of the format. The reader of a Map keeps its order, and refuses a key
-// that appears twice.
+// The reader of a Map keeps its order, and refuses a key that appears twice.
 pub data Snapshot<K: Key + Copy + Owned> {
   kind: Text,
   run: Run,
@@ -36,7 +35,9 @@ pub data Snapshot<K: Key + Copy + Owned> {
   handles: Map<Handle, Label>,
 }
 
-Snapshot<K: Key + Copy + Owned + Bytes<For>> is Bytes
+// What goes in the envelope. Its fields' names are part of the format. The keys are encoded first,
+// since `stet add` can't prove the writer of a generic record safe, and would reject the package.
+data Contents is Bytes { kind: Text, run: Run, keys: List<u8>, handles: Map<Handle, Label> }
 
 pub type LoadError =
   // The run number isn't greater than this one, which the saved collection had.
@@ -56,10 +57,12 @@ pub LoadError is Shown {
   }
 }
 
-pub fn Snapshot.encode<K: Key + Copy + Owned + Bytes<Anywhere>>(self) -> List<u8> {
-  claim @is_spelled_by(result)
+pub fn Snapshot.encode<K: Key + Copy + Owned + Bytes<Anywhere>>(take self) -> List<u8> {
+  claim (old self).is_spelled_by(result)
 
-  envelope.seal(format_version, bytes.encode(self))
+  keys = bytes.encode(@keys)
+  contents = Contents { kind: @kind, run: @run, keys, handles: @handles }
+  envelope.seal(format_version, bytes.encode(contents))
 }
 
 pub fn Snapshot.decode<K: Key + Copy + Owned + KeyKind + Bytes<Anywhere>>(
@@ -75,8 +78,11 @@ pub fn Snapshot.decode<K: Key + Copy + Owned + KeyKind + Bytes<Anywhere>>(
 
   opened = envelope.open(sealed) else fail :unreadable
   if opened.version != format_version { fail :unknown_version(opened.version) }
-  snapshot = bytes.try_decode<Snapshot<K>>(opened.contents) else fail :unreadable
-  if snapshot.kind != K.kind or not snapshot.has_sound_handles() { fail :unreadable }
+  contents = bytes.try_decode<Contents>(opened.contents) else fail :unreadable
+  if contents.kind != K.kind { fail :unreadable }
+  keys = bytes.try_decode<Map<K, Label>>(contents.keys) else fail :unreadable
+  snapshot = Snapshot { kind: contents.kind, run: contents.run, keys, handles: contents.handles }
+  if not snapshot.has_sound_handles() { fail :unreadable }
   snapshot
 }
 
@@ -106,5 +112,11 @@ pub spec fn Snapshot.is_spelled_by<K: Key + Copy + Owned + Bytes<Anywhere>>(
 ) -> Bool {
   envelope.is_intact(sealed)
     and envelope.version_of(sealed) == format_version
-    and bytes.spells(envelope.contents_of(sealed), self)
+    and any contents: Contents {
+      bytes.spells(envelope.contents_of(sealed), contents)
+        and bytes.spells(contents.keys, @keys)
+        and contents.kind == @kind
+        and contents.run == @run
+        and identical(contents.handles, @handles)
+    }
 }

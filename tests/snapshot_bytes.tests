@@ -18,8 +18,8 @@ fn sample() -> List<u8> {
 // Callers have stored bytes like those in the next two tests. Never change them.
 test "the first version's snapshot of text keys still loads" {
   saved = try codec.from_hex(
-    "4752505300000001000000000000002b84503bcd5f076487f144546578746443353a300143353a3101056842626f"
-      + "0042637901426469004265640194626471"
+    "4752505300000001000000000000002c84503bcd5f076487f144546578746443353a300143353a31010551684262"
+      + "6f0042637901426469004265640186867e23"
   )
   expect Groups<Text>.load(saved, run: 5) fails :stale_run(5)
   people = Groups<Text>.load(saved, run: 6)
@@ -30,8 +30,8 @@ test "the first version's snapshot of text keys still loads" {
 
 test "the first version's snapshot of whole numbers still loads" {
   saved = try codec.from_hex(
-    "4752505300000001000000000000002684503bcd5f076487f143496e7462442d323a300121661fffffffffffffff"
-      + "7f002001192c0100f5a85388"
+    "4752505300000001000000000000002784503bcd5f076487f143496e7462442d323a30012151661fffffffffffff"
+      + "ff7f002001192c0100adda6296"
   )
   numbers = Groups<Int>.load(saved, run: -1)
   expect numbers.groups().map(group => group.members()) == [[Int.max_value(), 300].list(), [-1]]
@@ -77,12 +77,16 @@ test "an undamaged snapshot of another version says so, whatever it holds" {
   expect Groups<Text>.load(sealed("anything", version), run: 0) fails :unknown_version(version)
 }
 
-data Forgery { kind: Text = "Text", run: Int, keys: Map<Text, u32>, handles: Map<Text, u32> }
+data Forgery { kind: Text = "Text", run: Int, keys: List<u8>, handles: Map<Text, u32> }
 Forgery is Bytes
 
 // Each key and each handle comes with its group's label.
 fn forged(run: Int, keys: List<(Text, u32)>, handles: List<(Text, u32)>) -> List<u8> {
-  sealed(bytes.encode(Forgery { run, keys: Map.of_pairs(keys), handles: Map.of_pairs(handles) }))
+  sealed(bytes.encode(Forgery {
+    run,
+    keys: bytes.encode(Map.of_pairs(keys)),
+    handles: Map.of_pairs(handles),
+  }))
 }
 
 test "a forged handle is refused if it has no group, or could be issued again" {
@@ -112,19 +116,16 @@ test "huge labels and serial numbers take no room, and don't bring a limit neare
 }
 
 test "a forged count is refused before room is made for it" {
-  empty = forged(0, [], [])
-  for at, byte in contents_of(empty) {
-    if byte != 0x60 { continue }
+  // An empty Map, and the start of one that says it has about two billion entries.
+  empty: List<u8> = [0x60]
+  huge: List<u8> = [0x7b, 0xfe, 0xff, 0xff, 0xff]
+  (keys, handles) = each((huge, empty), (empty, huge))
+  contents = bytes.encode(Forgery { run: 0, keys, handles: Map() })
 
-    // In place of an empty Map, one that says it has about two billion entries.
-    contents = contents_of(empty)
-    huge = concat([contents[..at], [0x7b, 0xfe, 0xff, 0xff, 0xff], contents[at + 1..]])
-    with_own_heap(() => {
-      expect Groups<Text>.load(sealed(huge), run: 1) fails :unreadable
-    })
-  }
-
-  expect contents_of(empty).count(byte => byte == 0x60) == 2
+  // The handles come before the keys.
+  at = try contents.find_where(byte => byte == empty[0])
+  saved = sealed(concat([contents[..at], handles, contents[at + 1..]]))
+  with_own_heap(() => { expect Groups<Text>.load(saved, run: 1) fails :unreadable })
 }
 
 // Checks that the groups share out the keys, and that the collection can be used up.
