@@ -26,6 +26,7 @@ That prints `cy and di, of whom cy is older`. demo/main.stet is a longer example
 
 | Call | What it does |
 |-|-|
+| `Groups<K>.new(run)` | Makes an empty collection. The run number is 0 if you leave it out. |
 | `add(key)` | Adds a key in a group of its own. |
 | `merge(a, b)` | Has the group of `a` absorb that of `b`. |
 | `remove(key)` | Deletes a key. |
@@ -33,41 +34,109 @@ That prints `cy and di, of whom cy is older`. demo/main.stet is a longer example
 | `split_off(key)` | Puts one key in a group of its own. |
 | `has(key)`, `are_together(a, b)`, `key_count()` | Ask about keys. |
 | `group_of(key)`, `group(handle)` | Return a group to read, or none. It has `size()`, `oldest()` and `members()`, which lists the oldest first. |
+| `groups()` | Lists every group, by the age of its oldest member, oldest first. |
+| `group_count()`, `old_handle_count()` | Count the groups and the old handles, in constant time. |
 | `handle_of(key)` | Returns the current handle of a key's group. |
 | `current_handle(handle)` | Returns the current handle of the group that a handle leads to, or none. |
 | `forget_handle(handle)`, `forget_old_handles()` | Free the records of old handles. |
 | `stored_nodes()`, a group's `vacant_nodes()` | Report on storage, for monitoring. |
+| `"{handle}"`, `Handle.read(text)` | Write a handle as text, and read it back, or return none. |
+| `save()`, `Groups<K>.load(bytes, run)` | Turn a collection into a snapshot, and back. |
 
-The first five return whether they changed anything. `merge`, `move`, `split_off` and `handle_of` fail with `UnknownKey` if a key isn't there. The oldest member is the one that was added first. A key keeps its age until it's removed.
+`add`, `merge`, `remove`, `move` and `split_off` return whether they changed anything. `merge`, `move`, `split_off` and `handle_of` fail with `UnknownKey` if a key isn't there. The oldest member is the one that was added first. A key keeps its age until it's removed.
 
 ## Handles
 A group's handle stays the same while members come and go. When the group is absorbed, its handle becomes an *old* one, and leads to the group that absorbed it. When a group loses its last member, all of its handles lead nowhere, for good.
 
-Use a handle only with the collection that it came from, or with a copy that was made after you got the handle. Anywhere else it may lead to an unrelated group, and nothing tells you so. In particular, if you undo changes by going back to an earlier copy, throw away the handles that you've taken since.
+Collections tell their handles apart by their run numbers, so give each collection its own. A copy in memory shares its original's, and so do two collections that were both left with 0. Between those, a handle may lead to an unrelated group, and nothing tells you so. So only use a handle with a copy that was made after you got it. In particular, if you undo changes by going back to an earlier copy, throw away the handles that you've taken since.
 
-A group only gets a handle if you ask for one. Each old handle keeps a small record until its group ends or you forget it. So if you keep taking handles of groups that are then absorbed, now and then replace the ones that you've stored by their `current_handle`, and call `forget_old_handles()`.
+A group only gets a handle if you ask for one. Each old handle keeps a small record until its group ends or you forget it, and never expires by itself. `old_handle_count()` says how many there are. So if you keep taking handles of groups that are then absorbed, now and then replace the ones that you've stored by their `current_handle`, and call `forget_old_handles()`.
+
+## Saving and restarting
+`save()` returns bytes for you to store. The package itself uses no files, clock or randomness. Each time that this program starts, it carries on from its last save.
+
+```stet
+import io
+import local/groups { Groups, Handle }
+
+fn open_people(run: Int) -> Groups<Text> {
+  saved = io.read("people.snapshot") catch io.Error { reason: :missing, .. } {
+    return Groups.new(run)  // Even a first start needs one, in case it crashes before it saves.
+  }
+
+  Groups<Text>.load(saved, run)
+}
+
+fn main() {
+  var people = open_people(run: Clock.now().ms())
+
+  // This handle's text would come from your database, where an earlier run put it.
+  if Env.args() is [text] and Handle.read(text) is some(handle) {
+    Console.print(people.group(handle)?.oldest() else "that group is gone")
+  }
+
+  people.add("ann")
+  Console.print("{people.handle_of("ann")}")  // At most 40 ASCII characters.
+  io.save("people.snapshot", people.save())
+}
+```
+A loaded collection has the keys, groups, ages and handles of the saved one, and no vacant nodes. Whatever happened after the save is lost. So a handle that has died since then works again, and one that was given out since then leads nowhere.
+
+**Never repeat a run number.** A handle is a run number and a serial number. If two runs share a number, they give out the same handles, and one that your database kept from the first silently leads to an unrelated group in the second. Loading refuses a number that isn't greater than the saved collection's, but it can't know of a run that crashed before it saved. So the saved number plus one isn't safe. The start time is, so long as the clock never goes back and no two collections start in the same tick. A counter that you store before you use it is safe too.
+
+`load` fails with a `LoadError`:
+
+| Case | Why |
+|-|-|
+| `:unreadable` | The bytes are cut short, added to or changed, aren't a snapshot, or hold another kind of key. |
+| `:unknown_version(version)` | They're undamaged, but in a format that this version doesn't know. |
+| `:stale_run(saved_run)` | Your run number isn't greater than the saved collection's. |
+
+The checksum catches accidents, and isn't a signature. Someone who can rewrite a snapshot can make it hold any valid collection. Later versions will read today's snapshots and handle texts.
+
+### Your own kinds of key
+Text and every type of whole number can be saved as they are. Any other key works with every call but `save` and `load`, until you give it two lines:
+
+```stet
+import bytes { Bytes }
+import local/groups { KeyKind }
+
+data Account { shop: Int, name: Text }
+Account is Bytes
+Account is KeyKind { kind = "shop account" }
+```
+The kind's name goes in each snapshot, and has to match when it's loaded, so choose your own and keep it. A key has to read back as it was written, so don't `skip` a field, and its type can't contain itself. For a tuple or someone else's type, declare a record or a `distinct` type. `stet doc BYTES SCHEMAS` says how such a type is written, and how it may change later.
 
 ## How it works
 Each group is a union-find tree (src/forest.stet), with a pairing heap of its members by age (src/rosters.stet). A member that leaves a tree leaves a vacant node behind, if others hang from it. Changes shorten the paths that they walk, and free the vacant nodes that nothing hangs from any more. A call that would leave a group with more vacant nodes than members rebuilds that group, and one that would leave the storage mostly unused compacts all of it.
 
 Merging takes nearly constant time. Removing, moving and splitting off take logarithmic time, as does merging two groups that both have handles. Forgetting takes constant time for each old handle that's forgotten. Those are amortized, so a single call that rebuilds or compacts takes linear time. Reading changes nothing, and walks a path of logarithmic length, though `members()` also lists and sorts the group. With a million Int keys, a change takes 0.2 to 2 µs (bench/main.stet), and a key about 95 bytes. Compacting hashes every key that's left, so one huge key slows the removals in a small collection.
 
+A snapshot lists the keys by age and the handles that work, each with a label for its group (src/snapshot.stet), inside an envelope with a version, a size and a checksum (src/envelope.stet). Listing the groups and saving visit every key, and sort. Loading takes linear time. A million Int keys save in 0.2 s and load in 0.3 s, or in 0.5 s and 0.8 s if each has a handle.
+
 ## What's proved
 - Removing, moving or splitting off a key never changes whether two other keys are together, or their ages or handles. The key itself ends up where you asked.
 - Every live key belongs to exactly one group, and any other key to none.
 - A merge joins the two groups that you named, and no others.
 - A group's members are exactly the keys in it, once each and oldest first. Its size is their number, and none of them is older than its oldest.
-- Old handles lead to the group that absorbed them, and a new handle is never one that was given out before. A handle whose group has ended, or that was forgotten, never leads anywhere again. That's within one collection's calls, and doesn't cover going back to an earlier copy.
+- Old handles lead to the group that absorbed them, and a new handle is never one that was given out before. A handle whose group has ended, or that was forgotten, never leads anywhere again. That's within one collection's calls, and doesn't cover going back to an earlier copy or snapshot.
+- Collections with different run numbers never give out the same new handle. The handles that a collection is loaded with are all from lower run numbers, and another run's handle that leads nowhere in a collection never comes to lead anywhere there.
+- A handle's text reads back as that handle, different handles have different texts, and no other text reads as one.
+- What was saved loads under any greater run number, and is refused for its run number under any other. The loaded collection has the same keys and groups, an older key is still older, each handle leads where it did, and each group has the same current handle, or still none. It stores one node for each key.
+- A snapshot is unreadable if it's cut short, has bytes added or has any one byte changed. Whatever bytes do load, even forged ones, give a collection for which all the rest of this list holds.
+- `groups()` lists each group once, by the age of its oldest member. `group_count()` is their number, and `old_handle_count()` that of the old handles.
 - No call leaves a group with more vacant nodes than members. Tidying, rebuilding and compacting change no answer, apart from the two reports on storage.
 - `merge` and `handle_of` leave each key that you named hanging straight from the root that its group had, and `move` does that for `to`. No call leaves a vacant node that nothing hangs from.
 - No call leaves more than four nodes stored for each key, plus eight, and no table of keys or nodes has more entries than that. A handle only has a record while it leads somewhere. That the tables give back their spare room is only tested.
 - The four calls that can fail do so exactly when a key is unknown, and then change no key, group or handle.
-- Every call ends, and none panics short of the three limits in src/limits.stet: 2^32 nodes at once, which takes about two billion keys; 2^63 keys or handles over the collection's life; and a tree whose rank reaches 256. Those are checked at run time.
+- Every call ends, and none panics short of the three limits in src/limits.stet: 2^32 nodes at once, which takes about two billion keys; 2^63 keys or handles over the collection's life; and a tree whose rank reaches 256. Those are checked at run time. That includes loading any bytes at all, though it's only tested that a forgery brings those limits no nearer.
 
 The proofs are checked for Int and Text keys. They take Stet's standard library as given, and don't cover running out of memory, which includes a Map's limit of 2^32 - 1 entries. They count nodes and table entries, and say nothing of bytes, a table's spare room or time.
 
 ## What's only tested
 - **Bytes.** With Int keys, the heap holds at most 1,000 bytes for each live key and 1,200 for each working handle, plus 2,000, as thousands of keys and handles come and go (tests/memory.tests). That counts every table's spare room. Whether the runtime hands freed memory back to the system isn't checked.
+- **Snapshots.** That one holds nothing of a removed key, and is small once most keys have left; that another kind of key, or an unknown version, is refused as such; that other kinds of key can be saved; and that the first version's snapshots and handle texts are still read (tests/snapshot_bytes.tests, tests/handle_text.tests). Loading the densest snapshots that were tried takes at most 100 bytes for each of theirs, plus 20,000, and forged counts and labels take no room.
+- **Carrying on.** Each call is proved by itself. That a whole history of calls, saves and returns to earlier snapshots gives the right answers is tested against the plain model.
 - **The rest of tidying.** A change shortens the whole way from a key to its root, and not just the key's own link. Removing or splitting off a key tidies the way that it leaves, as moving one does (tests/tidying.tests).
-- **Work.** With 16 times the keys, a call takes at most twice the steps on average, in the shapes that tests/work.tests tries. Those include every call on a few keys among many others. That ranks stay far below their limit is only tested too. test/large.stet takes a million keys through the built package. The times and the 95 bytes above were only measured.
+- **Work.** With 16 times the keys, a call takes at most twice the steps on average, in the shapes that tests/work.tests tries. Those include every call on a few keys among many others, and listing, saving and loading, counted for each key. That ranks stay far below their limit is only tested too. test/large.stet takes a million keys through the built package. The times and the 95 bytes above were only measured.
 - **The words of the claims.** They use `has`, `key_count` and the lookups of handles, so a slip there would change them too. tests/model.tests compares every call's answers with a plain model that shares no code with the package.
