@@ -89,7 +89,7 @@ UnknownKey is Shown {
 pub fn Groups.new(run: Int = 0) -> Groups<K> {
   claim terminates
   claim never panics
-  claim result.key_count() == 0 and result.is_compact() and result.run() == run
+  claim result.holds_nothing() and result.is_compact() and result.run() == run
 
   Groups {
     directory: Directory.new(),
@@ -274,6 +274,21 @@ pub fn Groups.remove(edit self, key: K) -> ignorable Bool {
   @directory.remove(key)
   @compact_if_sparse()
   true
+}
+
+// Removes every key, and returns how many there were. The collection keeps its run number, and the
+// handles that it has given out lead nowhere, for good.
+pub fn Groups.clear(edit self) -> ignorable Size {
+  claim terminates
+  claim never panics
+  claim result == (old self).key_count() and @holds_nothing()
+
+  count = @key_count()
+  @directory = Directory.new()
+  @partition = Partition.new()
+  @handles.end_all_groups()
+  @next_birth = 0
+  count
 }
 
 // Puts a key in a group of its own. Returns false if it was already alone.

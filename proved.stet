@@ -47,5 +47,6 @@ fn make_every_call<K: Key + Copy + Owned + KeyKind + Bytes<Anywhere>>(key: K) {
   keys.forget_handle(handle)
   keys.forget_old_handles()
   keys.remove(key)
+  keys.clear()
   _ = restart(keys, run: 1)
 }

@@ -242,6 +242,15 @@ pub fn Handles.end_group(edit self, root: Node) {
   @note_dropped(ended.handles.size)
 }
 
+// Drops every handle, and frees the tables. The numbering carries on, or a handle that a caller has
+// kept would come to lead to an unrelated group.
+pub fn Handles.end_all_groups(edit self) {
+  claim @is_valid() and @issued == old @issued and @run == old @run
+  claim @old_count() == 0 and every handle: Handle { @root(handle) is none }
+
+  self = Handles { run: @run, issued: @issued }
+}
+
 // Records that every group has a new root, which is listed at its old one.
 pub fn Handles.renumber(edit self, new_roots: [Node?]) {
   proved require @is_valid() and is_one_to_one(new_roots)

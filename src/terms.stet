@@ -31,6 +31,16 @@ pub spec fn Groups.run(self) -> Int { @handles.run }
 
 pub spec fn Groups.is_compact(self) -> Bool { @stored_nodes() <= 4 * @key_count() + 8 }
 
+// It has no keys, groups, nodes or working handles.
+pub spec fn Groups.holds_nothing(self) -> Bool {
+  @key_count() == 0
+    and @group_count() == 0
+    and @old_handle_count() == 0
+    and @stored_nodes() == 0
+    and (every key: K { not @has(key) })
+    and every handle: Handle { @leads_nowhere(handle) }
+}
+
 pub spec fn Group.includes(self, key: K) -> Bool { @groups.root(key) == @root }
 
 // Every live key belongs to exactly one group, and any other key to none.

@@ -66,4 +66,5 @@ test "keys that can't be saved work with the other calls" {
   things.merge(Unsavable { id: 1 }, Unsavable { id: 0 })
   expect "{things.handle_of(Unsavable { id: 0 })}" == "3:0"
   expect things.groups().map(group => group.oldest()) == [Unsavable { id: 0 }]
+  expect things.clear() == 2 and things.key_count() == 0
 }
