@@ -69,6 +69,7 @@ fn Model.go_back_to(edit self, save: Save) {
 type Step =
   | add(u8)
   | remove(u8)
+  | clear
   | merge(u8, u8)
   | move(u8, u8)
   | split_off(u8)
@@ -89,6 +90,10 @@ fn take_step(edit real: Groups<u8>, edit model: Model, step: Step) {
     :remove(key) => {
       expect real.remove(key) == (model.label(key) is not none)
       model.members.retain(member => member.key != key)
+    }
+    :clear => {
+      expect real.clear() == model.members.size and real.stored_nodes() == 0
+      model.members.clear()
     }
     :merge(a, b) => if model.label(a) is some(keeper) and model.label(b) is some(absorbed) {
       expect real.merge(a, b) == (keeper != absorbed)
@@ -191,6 +196,11 @@ test "any steps give the plain version's answers" (steps: List<Step>) {
   for step in steps {
     take_step(edit real, edit model, step)
     expect_same_answers(real, model, 12)
+
+    // The keys come back in another order, or most of the later steps would name unknown ones.
+    if step is :clear {
+      for key in reverse 0..8 { take_step(edit real, edit model, :add(u8(key))) }
+    }
   }
 }
 
@@ -225,6 +235,21 @@ test "a population that's saved, and goes back to any of its saves, gives the pl
       0 | 1 => :save
       2 => :load(u8(rng.below(3)))
       else => random_step(edit rng, key_limit, at % 200 < 140)
+    })
+
+    expect_same_answers(real, model, key_limit)
+  }
+}
+
+test "a population that's cleared between saves and loads gives the plain version's answers" {
+  key_limit: u8 = 8
+  var real = Groups<u8>.new(), model = Model {}, rng = random.new(u64(each(0..8)))
+  for _ in 0..600 {
+    take_step(edit real, edit model, match rng.below(30) {
+      0 => :clear
+      1 | 2 => :save
+      3 => :load(u8(rng.below(3)))
+      else => random_step(edit rng, key_limit, is_growing: rng.below(4) > 0)
     })
 
     expect_same_answers(real, model, key_limit)
