@@ -65,6 +65,22 @@ fn time_one_large_group(count: Int) {
   Console.print("{listed} keys were listed, and {numbers.stored_nodes()} nodes are left")
 }
 
+// Each Text key, and each group's set of handles, has to be freed by itself.
+fn time_emptying(count: Int) {
+  var people = Groups<Text>.new()
+  names = List.filled_by(count, at => "the account whose number is {at}")
+  for at, name in names {
+    people.add(name)
+    _ = people.handle_of(name)
+    people.merge(names[at - at % 2], name)
+  }
+
+  var twin = copy people
+  timed("clear, of Text keys with handles", 1, _ => { people.clear() })
+  timed("remove each of them instead", 1, _ => for name in names { twin.remove(name) })
+  Console.print("{people.stored_nodes()} and {twin.stored_nodes()} nodes are left")
+}
+
 fn main() -> u8 {
   count = match Env.args() {
     [] => 1_000_000
@@ -77,5 +93,6 @@ fn main() -> u8 {
 
   time_random_calls(count)
   time_one_large_group(count)
+  time_emptying(count)
   0
 }

@@ -54,6 +54,17 @@ fn outlive_a_long_chain() {
   check(handles.count(handle => numbers.group(handle) is not none) == 1, "one handle is current")
 }
 
+fn clear_a_million() {
+  var numbers = Groups<Int>.new()
+  for key in 0..1_000_000 { numbers.add(key) }
+  for key in 0..1_000_000 by 2 { numbers.merge(key, key + 1) }
+  check(numbers.clear() == 1_000_000 and numbers.stored_nodes() == 0, "clearing leaves nothing")
+
+  numbers.add(7)
+  check(numbers.key_count() == 1, "only the new key is there")
+  check(numbers.groups().map(group => group.members()) == [[7]], "the new key is alone")
+}
+
 fn save_what_is_left_of_a_million() {
   var numbers = Groups<Int>.new()
   for key in 0..1_000_000 {
@@ -101,6 +112,7 @@ fn restart_with_a_huge_oldest_key() {
 fn main() {
   hollow_out_a_tall_tree()
   outlive_a_long_chain()
+  clear_a_million()
   save_what_is_left_of_a_million()
   restart_with_a_million_handles()
   restart_with_a_huge_oldest_key()

@@ -137,6 +137,17 @@ test "the bytes held follow the population down when every group has a handle" {
   })
 }
 
+test "a cleared collection holds no more bytes than a new one" {
+  with_own_heap(() => {
+    var numbers = Groups<Int>.new(), handles = empty_handle_list()
+    start = bytes_held()
+    for key in 0..peak { numbers.add(key) }
+    absorb_with_handles(edit numbers, edit handles)
+    numbers.clear()
+    expect bytes_held() == start and numbers.group(handles[0]) is none
+  })
+}
+
 test "a group can absorb others forever, if its caller forgets their handles" {
   with_own_heap(() => {
     start = bytes_held()

@@ -111,6 +111,20 @@ test "ending groups that have handles stays cheap" {
   })
 }
 
+test "clearing takes at most a tenth of the work of removing each key" {
+  count = each(1 << 8, 1 << 12)
+  group_size = each(1, 2, count)
+  var numbers = singletons(count)
+  for key in 0..count {
+    _ = numbers.handle_of(key)
+    numbers.merge(key - key % group_size, key)
+  }
+
+  var twin = copy numbers
+  one_by_one = steps_of(() => for key in 0..count { twin.remove(key) })
+  expect steps_of(() => { expect numbers.clear() == count }) <= one_by_one / 10
+}
+
 test "listing the groups stays cheap for each key" {
   group_size = each(1, 64)
   expect_logarithmic(count => {
