@@ -30,6 +30,7 @@ That prints `cy and di, of whom cy is older`. demo/main.stet is a longer example
 | `add(key)` | Adds a key in a group of its own. |
 | `merge(a, b)` | Has the group of `a` absorb that of `b`. |
 | `remove(key)` | Deletes a key. |
+| `clear()` | Removes every key, and returns how many there were. The run number stays. |
 | `move(key, to: other)` | Moves one key into the group of another. |
 | `split_off(key)` | Puts one key in a group of its own. |
 | `has(key)`, `are_together(a, b)`, `key_count()` | Ask about keys. |
@@ -46,7 +47,7 @@ That prints `cy and di, of whom cy is older`. demo/main.stet is a longer example
 `add`, `merge`, `remove`, `move` and `split_off` return whether they changed anything. `merge`, `move`, `split_off` and `handle_of` fail with `UnknownKey` if a key isn't there. The oldest member is the one that was added first. A key keeps its age until it's removed.
 
 ## Handles
-A group's handle stays the same while members come and go. When the group is absorbed, its handle becomes an *old* one, and leads to the group that absorbed it. When a group loses its last member, all of its handles lead nowhere, for good.
+A group's handle stays the same while members come and go. When the group is absorbed, its handle becomes an *old* one, and leads to the group that absorbed it. When a group loses its last member, all of its handles lead nowhere, for good. `clear()` does that to every group, and the handles that you take afterwards are new ones. So use it to start over: a new collection with the same run number would give out the earlier handles again.
 
 Collections tell their handles apart by their run numbers, so give each collection its own. A copy in memory shares its original's, and so do two collections that were both left with 0. Between those, a handle may lead to an unrelated group, and nothing tells you so. So only use a handle with a copy that was made after you got it. In particular, if you undo changes by going back to an earlier copy, throw away the handles that you've taken since.
 
@@ -110,7 +111,7 @@ The kind's name goes in each snapshot, and has to match when it's loaded, so cho
 ## How it works
 Each group is a union-find tree (src/forest.stet), with a pairing heap of its members by age (src/rosters.stet). A member that leaves a tree leaves a vacant node behind, if others hang from it. Changes shorten the paths that they walk, and free the vacant nodes that nothing hangs from any more. A call that would leave a group with more vacant nodes than members rebuilds that group, and one that would leave the storage mostly unused compacts all of it.
 
-Merging takes nearly constant time. Removing, moving and splitting off take logarithmic time, as does merging two groups that both have handles. Forgetting takes constant time for each old handle that's forgotten. Those are amortized, so a single call that rebuilds or compacts takes linear time. Reading changes nothing, and walks a path of logarithmic length, though `members()` also lists and sorts the group. With a million Int keys, a change takes 0.2 to 2 µs (bench/main.stet), and a key about 95 bytes. Compacting hashes every key that's left, so one huge key slows the removals in a small collection.
+Merging takes nearly constant time. Removing, moving and splitting off take logarithmic time, as does merging two groups that both have handles. Forgetting takes constant time for each old handle that's forgotten. Those are amortized, so a single call that rebuilds or compacts takes linear time. Reading changes nothing, and walks a path of logarithmic length, though `members()` also lists and sorts the group. With a million Int keys, a change takes 0.2 to 2 µs (bench/main.stet), and a key about 95 bytes. Compacting hashes every key that's left, so one huge key slows the removals in a small collection. Clearing only frees memory, in linear time at most. It takes about 15 ms for a million Text keys with handles, where removing each takes 0.6 s.
 
 A snapshot lists the keys by age and the handles that work, each with a label for its group (src/snapshot.stet), inside an envelope with a version, a size and a checksum (src/envelope.stet). Listing the groups and saving visit every key, and sort. Loading takes linear time. A million Int keys save in 0.2 s and load in 0.3 s, or in 0.5 s and 0.8 s if each has a handle.
 
@@ -118,6 +119,7 @@ A snapshot lists the keys by age and the handles that work, each with a label fo
 - Removing, moving or splitting off a key never changes whether two other keys are together, or their ages or handles. The key itself ends up where you asked.
 - Every live key belongs to exactly one group, and any other key to none.
 - A merge joins the two groups that you named, and no others.
+- `clear()` returns how many keys there were, and keeps the run number. As in a new collection, there are then no keys, groups, stored nodes or working handles, and all the rest of this list goes on holding. So no earlier handle comes to lead to a later group.
 - A group's members are exactly the keys in it, once each and oldest first. Its size is their number, and none of them is older than its oldest.
 - Old handles lead to the group that absorbed them, and a new handle is never one that was given out before. A handle whose group has ended, or that was forgotten, never leads anywhere again. That's within one collection's calls, and doesn't cover going back to an earlier copy or snapshot.
 - Collections with different run numbers never give out the same new handle. The handles that a collection is loaded with are all from lower run numbers, and another run's handle that leads nowhere in a collection never comes to lead anywhere there.
@@ -134,9 +136,9 @@ A snapshot lists the keys by age and the handles that work, each with a label fo
 The proofs are checked for Int and Text keys. They take Stet's standard library as given, and don't cover running out of memory, which includes a Map's limit of 2^32 - 1 entries. They count nodes and table entries, and say nothing of bytes, a table's spare room or time.
 
 ## What's only tested
-- **Bytes.** With Int keys, the heap holds at most 1,000 bytes for each live key and 1,200 for each working handle, plus 2,000, as thousands of keys and handles come and go (tests/memory.tests). That counts every table's spare room. Whether the runtime hands freed memory back to the system isn't checked.
+- **Bytes.** With Int keys, the heap holds at most 1,000 bytes for each live key and 1,200 for each working handle, plus 2,000, as thousands of keys and handles come and go (tests/memory.tests). That counts every table's spare room. A cleared collection holds no more than a new one. Whether the runtime hands freed memory back to the system isn't checked.
 - **Snapshots.** That one holds nothing of a removed key, and is small once most keys have left; that another kind of key, or an unknown version, is refused as such; that other kinds of key can be saved; and that the first version's snapshots and handle texts are still read (tests/snapshot_bytes.tests, tests/handle_text.tests). Loading the densest snapshots that were tried takes at most 100 bytes for each of theirs, plus 20,000, and forged counts and labels take no room.
-- **Carrying on.** Each call is proved by itself. That a whole history of calls, saves and returns to earlier snapshots gives the right answers is tested against the plain model.
+- **Carrying on.** Each call is proved by itself. That a whole history of calls, saves and returns to earlier snapshots gives the right answers is tested against the plain model. That a cleared collection saves the same bytes as a new one, and that clearing leaves a copy alone, is in tests/clearing.tests.
 - **The rest of tidying.** A change shortens the whole way from a key to its root, and not just the key's own link. Removing or splitting off a key tidies the way that it leaves, as moving one does (tests/tidying.tests).
-- **Work.** With 16 times the keys, a call takes at most twice the steps on average, in the shapes that tests/work.tests tries. Those include every call on a few keys among many others, and listing, saving and loading, counted for each key. That ranks stay far below their limit is only tested too. test/large.stet takes a million keys through the built package. The times and the 95 bytes above were only measured.
+- **Work.** With 16 times the keys, a call takes at most twice the steps on average, in the shapes that tests/work.tests tries. Those include every call on a few keys among many others, and listing, saving and loading, counted for each key. Clearing takes at most a tenth of the steps of removing each key. That ranks stay far below their limit is only tested too. test/large.stet takes a million keys through the built package. The times and the 95 bytes above were only measured.
 - **The words of the claims.** They use `has`, `key_count` and the lookups of handles, so a slip there would change them too. tests/model.tests compares every call's answers with a plain model that shares no code with the package.
