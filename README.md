@@ -116,29 +116,42 @@ Merging takes nearly constant time. Removing, moving and splitting off take loga
 A snapshot lists the keys by age and the handles that work, each with a label for its group (src/snapshot.stet), inside an envelope with a version, a size and a checksum (src/envelope.stet). Listing the groups and saving visit every key, and sort. Loading takes linear time. A million Int keys save in 0.2 s and load in 0.3 s, or in 0.5 s and 0.8 s if each has a handle.
 
 ## What's proved
+These rules are proved for Int and Text keys. Other kinds of key run the same code, but are only tested. The proofs take Stet's standard library as given, and say nothing of time, bytes or running out of memory, which includes a Map's limit of 2^32 - 1 entries.
+
+**Groups**
 - Removing, moving or splitting off a key never changes whether two other keys are together, or their ages or handles. The key itself ends up where you asked.
 - Every live key belongs to exactly one group, and any other key to none.
 - A merge joins the two groups that you named, and no others.
-- `clear()` returns how many keys there were, and keeps the run number. As in a new collection, there are then no keys, groups, stored nodes or working handles, and all the rest of this list goes on holding. So no earlier handle comes to lead to a later group.
 - A group's members are exactly the keys in it, once each and oldest first. Its size is their number, and none of them is older than its oldest.
-- Old handles lead to the group that absorbed them, and a new handle is never one that was given out before. A handle whose group has ended, or that was forgotten, never leads anywhere again. That's within one collection's calls, and doesn't cover going back to an earlier copy or snapshot.
-- Collections with different run numbers never give out the same new handle. The handles that a collection is loaded with are all from lower run numbers, and another run's handle that leads nowhere in a collection never comes to lead anywhere there.
-- A handle's text reads back as that handle, different handles have different texts, and no other text reads as one.
-- What was saved loads under any greater run number, and is refused for its run number under any other. The loaded collection has the same keys and groups, an older key is still older, each handle leads where it did, and each group has the same current handle, or still none. It stores one node for each key.
-- A snapshot is unreadable if it's cut short, has bytes added or has any one byte changed. Whatever bytes do load, even forged ones, give a collection for which all the rest of this list holds.
-- `groups()` lists each group once, by the age of its oldest member. `group_count()` is their number, and `old_handle_count()` that of the old handles.
-- No call leaves a group with more vacant nodes than members. Tidying, rebuilding and compacting change no answer, apart from the two reports on storage.
-- `merge` and `handle_of` leave each key that you named hanging straight from the root that its group had, and `move` does that for `to`. No call leaves a vacant node that nothing hangs from.
-- No call leaves more than four nodes stored for each key, plus eight, and no table of keys or nodes has more entries than that. A handle only has a record while it leads somewhere. That the tables give back their spare room is only tested.
-- The four calls that can fail do so exactly when a key is unknown, and then change no key, group or handle.
-- Every call ends, and none panics short of the three limits in src/limits.stet: 2^32 nodes at once, which takes about two billion keys; 2^63 keys or handles over the collection's life; and a tree whose rank reaches 256. Those are checked at run time. That includes loading any bytes at all, though it's only tested that a forgery brings those limits no nearer.
+- `groups()` lists each group once, by the age of its oldest member, and `group_count()` is their number.
+- `clear()` returns how many keys there were, and keeps the run number. It leaves no keys, groups, stored nodes or working handles.
 
-The proofs are checked for Int and Text keys. They take Stet's standard library as given, and don't cover running out of memory, which includes a Map's limit of 2^32 - 1 entries. They count nodes and table entries, and say nothing of bytes, a table's spare room or time.
+**Handles.** The first two rules are about one collection's calls, and don't cover going back to an earlier copy or snapshot.
+- Old handles lead to the group that absorbed them, and `old_handle_count()` is their number.
+- A new handle is never one that was given out before. A handle whose group has ended, or that was forgotten, never leads anywhere again. Both hold after `clear()` too.
+- Collections with different run numbers never give out the same new handle. If another run's handle leads nowhere in a collection, it never will there.
+- A handle's text reads back as that handle, different handles have different texts, and no other text reads as one.
+
+**Snapshots**
+- What was saved loads under any greater run number, and fails with `:stale_run` under any other.
+- The loaded collection has the same keys and groups, and an older key is still older. Each handle leads where it did, and each group has the same current handle, or still none.
+- A snapshot is unreadable if it's cut short, has bytes added or has any one byte changed.
+- Any bytes that load, even forged ones, give a collection that keeps all these rules from then on. It starts with one node for each key, and with handles only from lower run numbers.
+
+**Storage**
+- No call leaves a group with more vacant nodes than members, or a vacant node that nothing hangs from.
+- Tidying, rebuilding and compacting change no answer, apart from `stored_nodes()` and `vacant_nodes()`.
+- `merge` and `handle_of` tidy each key that you name, and `move` tidies `to`: the key then hangs straight from the root that its group had before the call.
+- No call leaves more than four nodes stored for each key, plus eight, and no table of keys or nodes has more entries than that. A handle only has a record while it leads somewhere. That the tables give back their spare room is only tested.
+
+**Failures**
+- `merge`, `move`, `split_off` and `handle_of` fail exactly when a key is unknown, and then change no key, group or handle.
+- Every call ends, even `load` on forged bytes. A call can only panic when one of three counts reaches its limit (src/limits.stet): 2^32 for the nodes stored, which takes about two billion keys; 2^63 for the serial number of a key or a handle; and 256 for a tree's rank, which is a bound on its height. That serial numbers and ranks stay far below their limits, in normal use or after loading a forgery, is only tested.
 
 ## What's only tested
 - **Bytes.** With Int keys, the heap holds at most 1,000 bytes for each live key and 1,200 for each working handle, plus 2,000, as thousands of keys and handles come and go (tests/memory.tests). That counts every table's spare room. A cleared collection holds no more than a new one. Whether the runtime hands freed memory back to the system isn't checked.
-- **Snapshots.** That one holds nothing of a removed key, and is small once most keys have left; that another kind of key, or an unknown version, is refused as such; that other kinds of key can be saved; and that the first version's snapshots and handle texts are still read (tests/snapshot_bytes.tests, tests/handle_text.tests). Loading the densest snapshots that were tried takes at most 100 bytes for each of theirs, plus 20,000, and forged counts and labels take no room.
+- **Snapshots.** That one holds nothing of a removed key, and is small once most keys have left; that another kind of key, or an unknown version, is refused as such; that other kinds of key can be saved; and that the first version's snapshots and handle texts are still read (tests/snapshot_bytes.tests, tests/handle_text.tests). Loading the densest snapshots of Int keys that were tried takes at most 100 bytes for each of theirs, plus 20,000, and forged counts and labels take no room. A key of your own with a large optional field can take far more.
 - **Carrying on.** Each call is proved by itself. That a whole history of calls, saves and returns to earlier snapshots gives the right answers is tested against the plain model. That a cleared collection saves the same bytes as a new one, and that clearing leaves a copy alone, is in tests/clearing.tests.
 - **The rest of tidying.** A change shortens the whole way from a key to its root, and not just the key's own link. Removing or splitting off a key tidies the way that it leaves, as moving one does (tests/tidying.tests).
-- **Work.** With 16 times the keys, a call takes at most twice the steps on average, in the shapes that tests/work.tests tries. Those include every call on a few keys among many others, and listing, saving and loading, counted for each key. Clearing takes at most a tenth of the steps of removing each key. That ranks stay far below their limit is only tested too. test/large.stet takes a million keys through the built package. The times and the 95 bytes above were only measured.
+- **Work.** With 16 times the keys, a call takes at most twice the steps on average, in the shapes that tests/work.tests tries. Those include every call on a few keys among many others, and listing, saving and loading, counted for each key. Clearing takes at most a tenth of the steps of removing each key. test/large.stet takes a million keys through the built package. The times and the 95 bytes above were only measured.
 - **The words of the claims.** They use `has`, `key_count` and the lookups of handles, so a slip there would change them too. tests/model.tests compares every call's answers with a plain model that shares no code with the package.
