@@ -1,7 +1,7 @@
 # Notes
 
 ## Open questions
-- Is it all right that an emptied collection's handles have other texts than a new one's? The ticket asks for one that's as good as new, but a new one with the same run number would give out the earlier handles again, and they'd lead to unrelated groups. Rules 5 and 10 forbid that, so the numbering of handles carries on.
+None.
 
 ## Rules that must always hold
 1. Removing, moving or splitting off a member never changes whether two other members are together.
@@ -18,6 +18,7 @@
 12. A snapshot's size follows the live keys and working handles, and it holds nothing of a removed key.
 13. Snapshots and handle texts that any version wrote are still read by later ones.
 14. An emptied collection answers as a new one with its run number does, apart from the identity of new handles. No key, grouping or age from before shows in any later answer.
+15. No upgrade is skipped or applied twice to a key that's declared as README.md shows.
 
 ## Other rules
 - Adding a key that's already there keeps its group and its age. A key that's removed and added again is the youngest.
@@ -27,7 +28,7 @@
 - A current handle can't be forgotten.
 - Old handles never expire by themselves.
 - A group ends when its last member moves out, and isn't absorbed by the group that the member joins.
-- Emptying a collection ends every group, so no handle from before leads anywhere there again, even if its keys come back.
+- Emptying a collection ends every group, so no handle from before leads anywhere there again, even if its keys come back. The numbering of handles carries on.
 - Any Int can be a run number, even a negative one.
 - A handle has just one text. Another spelling of its numbers, such as one with a plus sign, a leading zero or a space, is refused.
 - Each type of whole number is its own kind of key, so a snapshot of u32 keys doesn't load as Int keys. An empty snapshot has a kind too.

@@ -103,10 +103,31 @@ import bytes { Bytes }
 import local/groups { KeyKind }
 
 data Account { shop: Int, name: Text }
-Account is Bytes
+Account is Bytes { is_saved = true }
 Account is KeyKind { kind = "shop account" }
 ```
 The kind's name goes in each snapshot, and has to match when it's loaded, so choose your own and keep it. A key has to read back as it was written, so don't `skip` a field, and its type can't contain itself. For a tuple or someone else's type, declare a record or a `distinct` type. `stet doc BYTES SCHEMAS` says how such a type is written, and how it may change later.
+
+**Say `is_saved = true` from the start, and in every later version.** It puts the key's version in each snapshot, along with those of any records inside it, so loading applies each upgrade since the save exactly once. Say it too on any other type of yours that's saved with such keys in it. To give the account a second version, put this in place of the `data` and `Bytes` lines above:
+
+```stet
+data Account { region: Text, shop: Int, name: Text }
+Account is Bytes {
+  is_saved = true
+  version = 2
+  fn upgrade(take old: AccountV1) -> Account {
+    Account { region: "EU", shop: old.shop, name: old.name }
+  }
+}
+
+data AccountV1 { shop: Int, name: Text }
+AccountV1 is Bytes
+```
+An upgrade mustn't overflow, or make two keys equal, since a snapshot that held both would be unreadable. Stet checks both once you've run `stet accept` (`stet doc HOW.migrate`).
+
+**A snapshot that was saved without `is_saved = true` doesn't say which version its keys have.**
+- If the key and the records inside it are still at their first version, just add the option. Nothing is lost.
+- If any was saved at a later version, the snapshot only loads rightly while the declaration stays as it is. With the option added, its keys count as version 1, and are upgraded again. With a new version and no option, they miss the upgrade. Stet refuses either build if you have a saved/ folder, and nothing warns you if you don't. To carry on, give the key a new type, such as `AccountKey`, at version 1 and with the option. It needs the same kind, and the fields that were saved, with new types for any versioned records among them. Then run the `stet accept … Account=AccountKey` that Stet asks for.
 
 ## How it works
 Each group is a union-find tree (src/forest.stet), with a pairing heap of its members by age (src/rosters.stet). A member that leaves a tree leaves a vacant node behind, if others hang from it. Changes shorten the paths that they walk, and free the vacant nodes that nothing hangs from any more. A call that would leave a group with more vacant nodes than members rebuilds that group, and one that would leave the storage mostly unused compacts all of it.
@@ -151,6 +172,7 @@ These rules are proved for Int and Text keys. Other kinds of key run the same co
 ## What's only tested
 - **Bytes.** With Int keys, the heap holds at most 1,000 bytes for each live key and 1,200 for each working handle, plus 2,000, as thousands of keys and handles come and go (tests/memory.tests). That counts every table's spare room. A cleared collection holds no more than a new one. Whether the runtime hands freed memory back to the system isn't checked.
 - **Snapshots.** That one holds nothing of a removed key, and is small once most keys have left; that another kind of key, or an unknown version, is refused as such; that other kinds of key can be saved; and that the first version's snapshots and handle texts are still read (tests/snapshot_bytes.tests, tests/handle_text.tests). Loading the densest snapshots of Int keys that were tried takes at most 100 bytes for each of theirs, plus 20,000, and forged counts and labels take no room. A key of your own with a large optional field can take far more.
+- **Upgrades.** A key that's declared as above gets each upgrade exactly once, whether or not you keep it in other saved data (test/upgrades.sh, tests/upgraded_keys.tests).
 - **Carrying on.** Each call is proved by itself. That a whole history of calls, saves and returns to earlier snapshots gives the right answers is tested against the plain model. That a cleared collection saves the same bytes as a new one, and that clearing leaves a copy alone, is in tests/clearing.tests.
 - **The rest of tidying.** A change shortens the whole way from a key to its root, and not just the key's own link. Removing or splitting off a key tidies the way that it leaves, as moving one does (tests/tidying.tests).
 - **Work.** With 16 times the keys, a call takes at most twice the steps on average, in the shapes that tests/work.tests tries. Those include every call on a few keys among many others, and listing, saving and loading, counted for each key. Clearing takes at most a tenth of the steps of removing each key. test/large.stet takes a million keys through the built package. The times and the 95 bytes above were only measured.

@@ -68,10 +68,11 @@ pub type Handle = handles.Handle
 
 // Text and whole numbers can be saved as they are. A key of your own needs two lines:
 //
-//     Account is Bytes
+//     Account is Bytes { is_saved = true }
 //     Account is KeyKind { kind = "shop account" }
 //
-// The name goes in each snapshot, and has to match when it's loaded.
+// The name goes in each snapshot, and has to match when it's loaded. Without `is_saved`, the key's
+// version doesn't, so its upgrades may be skipped or repeated. README.md says when it can be added.
 pub trait KeyKind = snapshot.KeyKind
 
 // Why a snapshot was refused: `:stale_run(saved_run)`, `:unknown_version(version)` or

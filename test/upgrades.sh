@@ -96,4 +96,16 @@ for first in 1 2; do
   done
 done
 
+# README.md's own second version builds, and loads what the first saved.
+rm -rf saved
+write_program 1 none > src/main.stet
+snapshot=$(stet run src/main.stet)
+stet accept
+{
+  write_program 1 none | sed '/^data Account/d; /^Account is Bytes/d; s/{ shop: 103/{ region: "", shop: 103/'
+  sed -n '/^data Account { region/,/^AccountV1 is Bytes/p' "$package/README.md"
+} > src/main.stet
+printed=$(stet run src/main.stet -- "$snapshot")
+[ "${printed#* }" = 103 ]
+
 exit $status

@@ -33,11 +33,11 @@ test "whole numbers of every size come back exactly" {
 }
 
 data Account { shop: Int, name: Text }
-Account is Bytes
+Account is Bytes { is_saved = true }
 Account is KeyKind { kind = "shop account" }
 
 type OrderId = distinct Int
-OrderId is Bytes
+OrderId is Bytes { is_saved = true }
 OrderId is KeyKind { kind = "order id" }
 
 test "a caller's own kinds of key can be saved" {
