@@ -75,3 +75,11 @@ test "a snapshot holds nothing of a removed key" {
   for name in ["ann", "cy", "ed"] { people.remove(name) }
   expect people.save() == groups_of("bo, di flo").save()
 }
+
+test "a collection with the largest run number works, but can't be saved" {
+  var people = Groups<Text>.new(run: Int.max_value() - 1)
+  people.add("ann")
+  var loaded = Groups<Text>.load(people.save(), run: Int.max_value())
+  expect loaded.add("bo")
+  expect loaded.save() fails
+}
