@@ -30,6 +30,15 @@ fn restart<K: Key + Copy + Owned + KeyKind + Bytes<Anywhere>>(
   Groups<K>.load(before.save(), run)
 }
 
+// If saving succeeds, there's a run number under which the snapshot loads.
+fn can_be_restarted<K: Key + Copy + Owned + KeyKind + Bytes<Anywhere>>(before: Groups<K>) -> Bool {
+  claim if succeeds { result }
+
+  saved = before.save()
+  _ = Groups<K>.load(saved, run: Int.max_value()) catch _ { return false }
+  true
+}
+
 fn make_every_call<K: Key + Copy + Owned + KeyKind + Bytes<Anywhere>>(key: K) {
   var keys = Groups<K>.new()
   keys.add(key)
@@ -48,5 +57,5 @@ fn make_every_call<K: Key + Copy + Owned + KeyKind + Bytes<Anywhere>>(key: K) {
   keys.forget_old_handles()
   keys.remove(key)
   keys.clear()
-  _ = restart(keys, run: 1)
+  _ = (restart(keys, run: 1), can_be_restarted(keys))
 }
