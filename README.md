@@ -85,6 +85,12 @@ A loaded collection has the keys, groups, ages and handles of the saved one, and
 
 **Never repeat a run number.** A handle is a run number and a serial number. If two runs share a number, they give out the same handles, and one that your database kept from the first silently leads to an unrelated group in the second. Loading refuses a number that isn't greater than the saved collection's, but it can't know of a run that crashed before it saved. So the saved number plus one isn't safe. The start time is, so long as the clock never goes back and no two collections start in the same tick. A counter that you store before you use it is safe too.
 
+`save` fails with a `SaveError`, and then changes nothing:
+
+| Case | Why |
+|-|-|
+| `:largest_run` | The run number is the largest Int, so there's no greater one to load the snapshot with. Every other call still works. |
+
 `load` fails with a `LoadError`:
 
 | Case | Why |
@@ -154,7 +160,8 @@ These rules are proved for Int and Text keys. Other kinds of key run the same co
 - A handle's text reads back as that handle, different handles have different texts, and no other text reads as one.
 
 **Snapshots**
-- What was saved loads under any greater run number, and fails with `:stale_run` under any other.
+- Saving fails exactly when the run number is the largest Int.
+- What was saved loads under any greater run number, of which there's at least one, and fails with `:stale_run` under any other.
 - The loaded collection has the same keys and groups, and an older key is still older. Each handle leads where it did, and each group has the same current handle, or still none.
 - A snapshot is unreadable if it's cut short, has bytes added or has any one byte changed.
 - Any bytes that load, even forged ones, give a collection that keeps all these rules from then on. It starts with one node for each key, and with handles only from lower run numbers.

@@ -75,6 +75,9 @@ pub type Handle = handles.Handle
 // version doesn't, so its upgrades may be skipped or repeated. README.md says when it can be added.
 pub trait KeyKind = snapshot.KeyKind
 
+// Why a collection can't be saved: `:largest_run`.
+pub type SaveError = snapshot.SaveError
+
 // Why a snapshot was refused: `:stale_run(saved_run)`, `:unknown_version(version)` or
 // `:unreadable`.
 pub type LoadError = snapshot.LoadError
@@ -129,11 +132,14 @@ pub fn Groups.load<K: Key + Copy + Owned + KeyKind + Bytes<Anywhere>>(
 }
 
 // Returns a snapshot of the keys, their ages, their groups and the handles that work.
-pub fn Groups.save<K: Key + Copy + Owned + KeyKind + Bytes<Anywhere>>(self) -> List<u8> {
+pub fn Groups.save<K: Key + Copy + Owned + KeyKind + Bytes<Anywhere>>(self) -> List<u8>
+    fails SaveError {
   claim terminates
   claim never panics
-  claim @is_saved_in(result) and envelope.is_intact(result)
+  claim (fails :largest_run) == (@run() == Int.max_value())
+  claim if succeeds { @is_saved_in(result) and envelope.is_intact(result) }
 
+  if @handles.run == Int.max_value() { fail :largest_run }
   @to_snapshot(K.kind).encode()
 }
 

@@ -39,6 +39,18 @@ pub data Snapshot<K: Key + Copy + Owned> {
 // since `stet add` can't prove the writer of a generic record safe, and would reject the package.
 data Contents is Bytes { kind: Text, run: Run, keys: List<u8>, handles: Map<Handle, Label> }
 
+pub type SaveError =
+  // The run number is the largest Int, so there's no greater one to load the snapshot with.
+  | largest_run
+
+pub SaveError is Shown {
+  fn text(self) -> Text {
+    match self {
+      :largest_run => "the run number is the largest there is, so a snapshot could never be loaded"
+    }
+  }
+}
+
 pub type LoadError =
   // The run number isn't greater than this one, which the saved collection had.
   | stale_run(Run)

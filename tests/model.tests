@@ -137,8 +137,11 @@ fn take_step(edit real: Groups<u8>, edit model: Model, step: Step) {
         if not issued.is_current { issued.label = none }
       }
     }
-    :save =>
+    :save => if model.last_run == Int.max_value() {
+      expect real.save() fails :largest_run
+    } else {
       model.saves.push(Save { snapshot: real.save(), members: model.members, issued: model.issued })
+    }
     :load(pick) => if model.saves.get(model.saves.size - 1 - pick) is some(save) {
       model.last_run += 1
       real = Groups<u8>.load(save.snapshot, model.last_run)
@@ -237,6 +240,17 @@ test "a population that's saved, and goes back to any of its saves, gives the pl
       else => random_step(edit rng, key_limit, at % 200 < 140)
     })
 
+    expect_same_answers(real, model, key_limit)
+  }
+}
+
+test "a population with the largest run number gives the plain version's answers" {
+  key_limit: u8 = 16
+  run = Int.max_value()
+  var real = Groups<u8>.new(run), model = Model { last_run: run }, rng = random.new(1)
+  for at in 0..400 {
+    take_step(edit real, edit model, random_step(edit rng, key_limit, at % 200 < 140))
+    take_step(edit real, edit model, :save)
     expect_same_answers(real, model, key_limit)
   }
 }

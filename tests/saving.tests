@@ -81,5 +81,6 @@ test "a collection with the largest run number works, but can't be saved" {
   people.add("ann")
   var loaded = Groups<Text>.load(people.save(), run: Int.max_value())
   expect loaded.add("bo")
-  expect loaded.save() fails
+  expect loaded.save() fails :largest_run
+  expect listing(loaded) == "ann, bo"
 }
