@@ -1,5 +1,6 @@
 // `stored_nodes()` only counts the forest's slots. These tests count every byte on the heap.
-import groups { Groups, Handle }
+import bytes { Anywhere, Bytes }
+import groups { Groups, Handle, KeyKind }
 import tasks
 import ./meters { bytes_held, with_own_heap }
 
@@ -195,4 +196,24 @@ test "loading takes memory in proportion to the snapshot's length" {
   saved = numbers.save()
   limits = tasks.Limits { memory: 100 * saved.size + 20_000 }
   expect tasks.isolated(limits: limits, () => Groups<Int>.load(saved, run: 1).key_count()) == count
+}
+
+// Saving may take twice the snapshot's size, and 200 bytes for each key and handle. The limit is on
+// the peak, and counts the snapshot.
+fn expect_saved_within_limit<K: Key + Copy + Owned + KeyKind + Bytes<Anywhere>>(
+  groups: Groups<K>,
+  handle_count: Int,
+) {
+  size = groups.save().size
+  limits = tasks.Limits {
+    memory: 2 * size + 200 * (groups.key_count() + handle_count) + spare_bytes,
+  }
+
+  expect tasks.isolated(limits: limits, () => groups.save().size) == size
+}
+
+test "long keys are saved in twice the snapshot's size" {
+  var people = Groups<Text>.new()
+  for key in 0..500 { people.add("{key}".pad_end(1000)) }
+  expect_saved_within_limit(people, handle_count: 0)
 }
