@@ -217,3 +217,49 @@ test "long keys are saved in twice the snapshot's size" {
   for key in 0..500 { people.add("{key}".pad_end(1000)) }
   expect_saved_within_limit(people, handle_count: 0)
 }
+
+// The counts and lengths lie on both sides of where a table grows, or an allocation is rounded up.
+test "text keys of any length are saved in twice the snapshot's size" {
+  (count, length) = each(
+    (0, 0),
+    (1, 300_000),
+    (3, 70_000),
+    (65, 4097),
+    (257, 2049),
+    (513, 1025),
+    (1023, 129),
+    (1025, 17),
+    (peak + 1, 0),
+  )
+  has_handles = each(true, false)
+  is_one_group = each(true, false)
+  var people = Groups<Text>.new(run: Int.min_value())
+  for at in 0..count {
+    key = "{at}".pad_end(length)
+    people.add(key)
+    if has_handles { _ = people.handle_of(key) }
+    if is_one_group { people.merge(key, "0".pad_end(length)) }
+  }
+
+  expect_saved_within_limit(people, handle_count: if has_handles { count } else { 0 })
+}
+
+test "text keys of mixed lengths are saved in twice the snapshot's size" (lengths: List<u16>) {
+  var people = Groups<Text>.new()
+  for length in lengths { people.add("a".repeat(length)) }
+  expect_saved_within_limit(people, handle_count: 0)
+}
+
+test "whole numbers are saved in twice the snapshot's size, however many old handles they have" {
+  (count, old_count) = each((peak + 1, 0), (2, peak + 1))
+  var numbers = Groups<i128>.new(run: each(0, Int.min_value()))
+  first: i128 = each(0, i128.min_value())
+  for at in 0..count { numbers.add(first + at) }
+  for _ in 0..old_count {
+    numbers.split_off(first + 1)
+    _ = numbers.handle_of(first + 1)
+    numbers.merge(first + 1, first)
+  }
+
+  expect_saved_within_limit(numbers, handle_count: numbers.old_handle_count() + 1)
+}
