@@ -1,0 +1,149 @@
+// The bytes of a `Map<K, Label>`, exactly as `bytes.encode` gives them (`stet doc BYTES.binary`).
+// That would need a Map with a copy of every key, so this writes them one at a time. std's laws say
+// nothing of a Map's bytes that it didn't write, so this reads them too.
+import bytes { Anywhere, Bytes }
+import format
+
+// Stands for one group, within one snapshot.
+pub type Label = u32
+
+pub data Entry<K: Owned> { key: read K, label: Label }
+
+const max_label_size = 5
+
+// A header counts both keys and labels. A small count is added to the first of these. Any other
+// follows in as few bytes as it needs, lowest first, and their number is added to the second.
+const small_count_mark = 0x60
+const large_count_mark = 0x77
+
+pub fn write<K: Key + Copy + Owned + Bytes<Anywhere>>(entries: [Entry<K>]) -> List<u8> {
+  claim every keys: Map<K, Label> {
+    if lists(entries, keys) { spells(result, keys) }
+  }
+
+  var out = header(entries.size)
+  out.reserve(room_for(entries))
+  for at, entry in entries {
+    invariant every keys: Map<K, Label> {
+      if lists(entries, keys) {
+        out + entries_from(keys, at) == header(keys.size) + entries_from(keys, 0)
+          and every i in 0..at { bytes.fits(keys.key_at(i)) }
+      }
+    }
+
+    bytes.encode_to<K>(entry.key, edit out)
+    bytes.encode_to(entry.label, edit out)
+  }
+
+  out
+}
+
+// Returns a size that the entries fit in. A list that grew as they were written could take three
+// times that. A sum that's too large for an Int runs out of memory, as any near it does.
+fn room_for<K: Key + Copy + Owned + Bytes<Anywhere>>(entries: [Entry<K>]) -> Int {
+  var room = 0, written = List<u8>()
+  for entry in entries {
+    written.clear()
+    bytes.encode_to<K>(entry.key, edit written)
+    room = room.saturating_add(written.size + max_label_size)
+  }
+
+  room
+}
+
+// Returns none unless the bytes are just a Map, with no key that appears twice.
+pub fn read<K: Key + Copy + Owned + Bytes<Anywhere>>(written: [u8]) -> Map<K, Label>? {
+  claim terminates
+  claim never panics
+  claim every saved: Map<K, Label> {
+    if spells(written, saved) {
+      result is some(keys) and identical(keys.entry_list(), saved.entry_list())
+    }
+  }
+
+  // This puts the Map in a caller's saved/, so Stet refuses an upgrade that makes two keys equal.
+  _ = format.to_read<Map<K, Label>, bytes.Format<Anywhere>>
+
+  var at: Int = header_size(try written.first())
+  count = try count_in(try written.slice(0, at))
+  if written[..at] != header(count) { return none }
+
+  var keys = Map<K, Label>()
+  keys.reserve(min(count, written.size / 2))  // The count may be forged.
+  for i in 0..count {
+    invariant every saved: Map<K, Label> {
+      if spells(written, saved) {
+        identical(keys.entry_list(), saved.entry_list()[..i])
+          and 0 <= at <= written.size
+          and written[at..] == entries_from(saved, i)
+      }
+    }
+
+    (key, label) = try read_entry<K>(written, edit at)
+    if keys.put(key, label) is not none { return none }
+  }
+
+  if at == written.size { keys } else { none }
+}
+
+fn read_entry<K: Key + Copy + Owned + Bytes<Anywhere>>(written: [u8], edit at: Int) -> (K, Label)? {
+  claim every saved: Map<K, Label> {
+    every i in 0..saved.size {
+      if 0 <= old at <= written.size
+          and written[old at..] == entries_from(saved, i)
+          and bytes.fits(saved.key_at(i)) {
+        result == (saved.key_at(i), saved.value_at(i))
+          and 0 <= at <= written.size
+          and written[at..] == entries_from(saved, i + 1)
+      }
+    }
+  }
+
+  (try bytes.try_decode_at<K>(written, edit at), try bytes.try_decode_at<Label>(written, edit at))
+}
+
+fn header(count: Size) -> List<u8> {
+  claim terminates
+  claim never panics
+  claim result.size > 0 and result.size == header_size(result[0]) and count_in(result) == count
+
+  values = u64(2 * count)
+  if small_count_mark + values <= large_count_mark { return [u8(small_count_mark + values)] }
+  width = (64 - values.leading_zeros()).ceil_div(8)
+  concat([[u8(large_count_mark + width)], values.le_bytes()[..width]])
+}
+
+fn header_size(first: u8) -> Size { 1 + max(0, Int(first) - large_count_mark) }
+
+fn count_in(head: [u8]) -> Size? {
+  if head is [only] { return Size.of((Int(only) - small_count_mark) / 2) }
+  if not (1 < head.size <= 9) { return none }
+  var values: [u8; 8] = [0; 8]
+  values[..head.size - 1].copy_from(head[1..])
+  Size.of(values.load_le64(0) / 2)
+}
+
+// Whether the entries are this Map's, in its order.
+pub spec fn lists<K: Key + Copy + Owned>(entries: [Entry<K>], keys: Map<K, Label>) -> Bool {
+  entries.size == keys.size and every i, entry in entries {
+    entry.key == keys.key_at(i) and entry.label == keys.value_at(i)
+  }
+}
+
+// Whether these are the Map's bytes.
+pub spec fn spells<K: Key + Copy + Owned + Bytes<Anywhere>>(
+  written: [u8],
+  keys: Map<K, Label>,
+) -> Bool {
+  written == header(keys.size) + entries_from(keys, 0) and every key, _ in keys { bytes.fits(key) }
+}
+
+spec fn entries_from<K: Key + Copy + Owned + Bytes<Anywhere>>(
+  keys: Map<K, Label>,
+  at: Int,
+) -> List<u8> {
+  decreases keys.size - at
+
+  if at < 0 or at >= keys.size { return [] }
+  bytes.written(keys.key_at(at)) + bytes.written(keys.value_at(at)) + entries_from(keys, at + 1)
+}
