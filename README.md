@@ -85,6 +85,8 @@ A loaded collection has the keys, groups, ages and handles of the saved one, and
 
 **Never repeat a run number.** A handle is a run number and a serial number. If two runs share a number, they give out the same handles, and one that your database kept from the first silently leads to an unrelated group in the second. Loading refuses a number that isn't greater than the saved collection's, but it can't know of a run that crashed before it saved. So the saved number plus one isn't safe. The start time is, so long as the clock never goes back and no two collections start in the same tick. A counter that you store before you use it is safe too.
 
+With text or whole-number keys, saving needs at most about twice the snapshot's size on top of the collection, counting the snapshot itself, plus 200 bytes for each key and handle. Half a million text keys of 1,000 bytes take 555 MB, and saving them raises that to 1,540 MB, for a snapshot of 480 MB.
+
 `save` fails with a `SaveError`, and then changes nothing:
 
 | Case | Why |
@@ -140,7 +142,7 @@ Each group is a union-find tree (src/forest.stet), with a pairing heap of its me
 
 Merging takes nearly constant time. Removing, moving and splitting off take logarithmic time, as does merging two groups that both have handles. Forgetting takes constant time for each old handle that's forgotten. Those are amortized, so a single call that rebuilds or compacts takes linear time. Reading changes nothing, and walks a path of logarithmic length, though `members()` also lists and sorts the group. With a million Int keys, a change takes 0.2 to 2 µs (bench/main.stet), and a key about 95 bytes. Compacting hashes every key that's left, so one huge key slows the removals in a small collection. Clearing only frees memory, in linear time at most. It takes about 15 ms for a million Text keys with handles, where removing each takes 0.6 s.
 
-A snapshot lists the keys by age and the handles that work, each with a label for its group (src/snapshot.stet), inside an envelope with a version, a size and a checksum (src/envelope.stet). Listing the groups and saving visit every key, and sort. Loading takes linear time. A million Int keys save in 0.2 s and load in 0.3 s, or in 0.5 s and 0.8 s if each has a handle.
+A snapshot lists the keys by age and the handles that work, each with a label for its group (src/snapshot.stet, src/key_map.stet), inside an envelope with a version, a size and a checksum (src/envelope.stet). Listing the groups and saving visit every key, and sort. Loading takes linear time. A million Int keys save in 0.2 s and load in 0.3 s, or in 0.5 s and 0.8 s if each has a handle.
 
 ## What's proved
 These rules are proved for Int and Text keys. Other kinds of key run the same code, but are only tested. The proofs take Stet's standard library as given, and say nothing of time, bytes or running out of memory, which includes a Map's limit of 2^32 - 1 entries.
@@ -177,10 +179,10 @@ These rules are proved for Int and Text keys. Other kinds of key run the same co
 - Every call ends, even `load` on forged bytes. A call can only panic when one of three counts reaches its limit (src/limits.stet): 2^32 for the nodes stored, which takes about two billion keys; 2^63 for the serial number of a key or a handle; and 256 for a tree's rank, which is a bound on its height. That serial numbers and ranks stay far below their limits, in normal use or after loading a forgery, is only tested.
 
 ## What's only tested
-- **Bytes.** With Int keys, the heap holds at most 1,000 bytes for each live key and 1,200 for each working handle, plus 2,000, as thousands of keys and handles come and go (tests/memory.tests). That counts every table's spare room. A cleared collection holds no more than a new one. Whether the runtime hands freed memory back to the system isn't checked.
+- **Bytes.** With Int keys, the heap holds at most 1,000 bytes for each live key and 1,200 for each working handle, plus 2,000, as thousands of keys and handles come and go (tests/memory.tests). That counts every table's spare room. A cleared collection holds no more than a new one. Saving stays within the limit above, plus 10 KB. Whether the runtime hands freed memory back to the system isn't checked.
 - **Snapshots.** That one holds nothing of a removed key, and is small once most keys have left; that another kind of key, or an unknown version, is refused as such; that other kinds of key can be saved; and that the first version's snapshots and handle texts are still read (tests/snapshot_bytes.tests, tests/handle_text.tests). Loading the densest snapshots of Int keys that were tried takes at most 100 bytes for each of theirs, plus 20,000, and forged counts and labels take no room. A key of your own with a large optional field can take far more.
 - **Upgrades.** A key that's declared as above gets each upgrade exactly once, whether or not you keep it in other saved data (test/upgrades.sh, tests/upgraded_keys.tests).
 - **Carrying on.** Each call is proved by itself. That a whole history of calls, saves and returns to earlier snapshots gives the right answers is tested against the plain model. That a cleared collection saves the same bytes as a new one, and that clearing leaves a copy alone, is in tests/clearing.tests.
 - **The rest of tidying.** A change shortens the whole way from a key to its root, and not just the key's own link. Removing or splitting off a key tidies the way that it leaves, as moving one does (tests/tidying.tests).
-- **Work.** With 16 times the keys, a call takes at most twice the steps on average, in the shapes that tests/work.tests tries. Those include every call on a few keys among many others, and listing, saving and loading, counted for each key. Clearing takes at most a tenth of the steps of removing each key. test/large.stet takes a million keys through the built package. The times and the 95 bytes above were only measured.
+- **Work.** With 16 times the keys, a call takes at most twice the steps on average, in the shapes that tests/work.tests tries. Those include every call on a few keys among many others, and listing, saving and loading, counted for each key. Clearing takes at most a tenth of the steps of removing each key. test/large.stet takes a million keys through the built package. The times, the megabytes and the 95 bytes above were only measured.
 - **The words of the claims.** They use `has`, `key_count` and the lookups of handles, so a slip there would change them too. tests/model.tests compares every call's answers with a plain model that shares no code with the package.

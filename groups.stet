@@ -7,10 +7,11 @@ import ./src/directory { Directory }
 import ./src/envelope
 import ./src/forest { Node, merged }
 import ./src/handles { Handles }
+import ./src/key_map { Entry, Label }
 import ./src/limits { new_node, next_rank, next_serial }
 import ./src/partition { Partition }
 import ./src/rosters { Birth }
-import ./src/snapshot { Label, Snapshot }
+import ./src/snapshot { Snapshot }
 
 part src/proofs/saving, src/saving, src/terms
 
@@ -131,7 +132,8 @@ pub fn Groups.load<K: Key + Copy + Owned + KeyKind + Bytes<Anywhere>>(
   loaded
 }
 
-// Returns a snapshot of the keys, their ages, their groups and the handles that work.
+// Returns a snapshot of the keys, their ages, their groups and the handles that work. With text or
+// whole-number keys, it needs memory for about twice the snapshot.
 pub fn Groups.save<K: Key + Copy + Owned + KeyKind + Bytes<Anywhere>>(self) -> List<u8>
     fails SaveError {
   claim terminates
@@ -140,7 +142,7 @@ pub fn Groups.save<K: Key + Copy + Owned + KeyKind + Bytes<Anywhere>>(self) -> L
   claim if succeeds { @is_saved_in(result) and envelope.is_intact(result) }
 
   if @handles.run == Int.max_value() { fail :largest_run }
-  @to_snapshot(K.kind).encode()
+  @encode()
 }
 
 pub fn Groups.key_count(self) -> Size {

@@ -14,6 +14,7 @@ pub fn seal(version: u32, contents: [u8]) -> List<u8> {
   claim is_intact(result) and version_of(result) == version and contents_of(result) == contents
 
   var sealed = List<u8>()
+  sealed.reserve(header_size + contents.size + checksum_size)
   sealed.put_be32(magic)
   sealed.put_be32(version)
   sealed.put_be64(u64(contents.size))

@@ -3,27 +3,19 @@
 part of groups
 
 // A group's label is its position in the list of groups.
-fn Groups.to_snapshot(self, kind: Str) -> Snapshot<K> {
-  claim @is_described_by(result)
-    and result.is_sound()
-    and result.kind == kind
-    and result.run == @run()
+fn Groups.encode<K: Key + Copy + Owned + KeyKind + Bytes<Anywhere>>(self) -> List<u8> {
+  claim @is_saved_in(result)
 
   roots = Set.of(@partition.roots_by_age())
-  saved = Snapshot {
-    kind,
-    run: @handles.run,
-    keys: @labeled_keys(roots),
-    handles: @labeled_handles(roots),
-  }
-
+  (keys, handles) = (@labeled_keys(roots), @labeled_handles(roots))
+  spec saved = Snapshot { kind: K.kind, run: @run(), keys: as_map(keys), handles }
   proof labeling_describes(self, saved, roots)
-  saved
+  snapshot.encode(@handles.run, keys, handles)
 }
 
-fn Groups.labeled_keys(self, roots: Set<Node>) -> Map<K, Label> {
+fn Groups.labeled_keys(self, roots: Set<Node>) -> List<Entry<K>> {
   proved require @has_roots(roots)
-  claim @has_labeled_keys(result, roots)
+  claim key_map.lists(result, as_map(result)) and @has_labeled_keys(as_map(result), roots)
 
   var members = @directory.nodes.values()
   members.sort_by_int(member => @partition.rosters.birth(member))
@@ -33,13 +25,16 @@ fn Groups.labeled_keys(self, roots: Set<Node>) -> Map<K, Label> {
     if @directory.nodes.get(key) is some(node) { members.has(node) and @directory.key(node) == key }
   }
 
-  keys = Map.of(
-    members,
-    member => (copy @directory.key(member), label_of(@partition.forest.find(member), roots)),
-  )
+  entries = members.map(member => Entry {
+    key: @directory.key(member),
+    label: label_of(@partition.forest.find(member), roots),
+  })
+
+  spec keys = as_map(entries)
+  prove entries.all_distinct(entry => copy entry.key)
   prove keys.size == members.size
   prove every i, member in members { @directory.nodes.get(keys.key_at(i)) == member }
-  keys
+  entries
 }
 
 fn Groups.labeled_handles(self, roots: Set<Node>) -> Map<Handle, Label> {

@@ -3,10 +3,15 @@
 import bytes { Anywhere, Bytes }
 import ./envelope
 import ./handles { Handle, Run }
+import ./key_map { Entry, Label }
 
 // Callers have stored snapshots of this version. A change to the format needs another, and has to
 // go on reading this one.
 const format_version: u32 = 1
+
+// The most bytes that a handle's text and label take, and that the contents' other parts do.
+const max_handle_size = 47
+const max_framing_size = 64
 
 // Names a kind of key, so that a snapshot of one kind is never loaded as another.
 pub trait KeyKind { const kind: Str }
@@ -22,9 +27,6 @@ u16 is KeyKind { kind = "u16" }
 u32 is KeyKind { kind = "u32" }
 u64 is KeyKind { kind = "u64" }
 
-// Stands for one group, within one snapshot.
-pub type Label = u32
-
 // The reader of a Map keeps its order, and refuses a key that appears twice.
 pub data Snapshot<K: Key + Copy + Owned> {
   kind: Text,
@@ -35,8 +37,7 @@ pub data Snapshot<K: Key + Copy + Owned> {
   handles: Map<Handle, Label>,
 }
 
-// What goes in the envelope. Its fields' names are part of the format. The keys are encoded first,
-// since `stet add` can't prove the writer of a generic record safe, and would reject the package.
+// What goes in the envelope. Its fields' names are part of the format. Its keys are a Map's bytes.
 data Contents is Bytes { kind: Text, run: Run, keys: List<u8>, handles: Map<Handle, Label> }
 
 pub type SaveError =
@@ -69,12 +70,33 @@ pub LoadError is Shown {
   }
 }
 
-pub fn Snapshot.encode<K: Key + Copy + Owned + Bytes<Anywhere>>(take self) -> List<u8> {
-  claim (old self).is_spelled_by(result)
+// Returns the bytes of the Snapshot that has these parts. Building one would copy every key.
+pub fn encode<K: Key + Copy + Owned + KeyKind + Bytes<Anywhere>>(
+  run: Run,
+  keys: [Entry<K>],
+  take handles: Map<Handle, Label>,
+) -> List<u8> {
+  claim every saved: Snapshot<K> {
+    if saved.kind == K.kind
+        and saved.run == run
+        and key_map.lists(keys, saved.keys)
+        and identical(saved.handles, old handles) {
+      saved.is_spelled_by(result)
+    }
+  }
 
-  keys = bytes.encode(@keys)
-  contents = Contents { kind: @kind, run: @run, keys, handles: @handles }
-  envelope.seal(format_version, bytes.encode(contents))
+  contents = Contents { kind: K.kind, run, keys: key_map.write(keys), handles }
+  envelope.seal(format_version, contents.into_bytes())
+}
+
+// This frees the keys' bytes, so that the envelope isn't a third copy of them.
+fn Contents.into_bytes(take self) -> List<u8> {
+  claim bytes.spells(result, old self)
+
+  var out = List<u8>()
+  out.reserve(@kind.size + @keys.size + max_handle_size * @handles.size + max_framing_size)
+  bytes.encode_to(self, edit out)
+  out
 }
 
 pub fn Snapshot.decode<K: Key + Copy + Owned + KeyKind + Bytes<Anywhere>>(
@@ -92,7 +114,7 @@ pub fn Snapshot.decode<K: Key + Copy + Owned + KeyKind + Bytes<Anywhere>>(
   if opened.version != format_version { fail :unknown_version(opened.version) }
   contents = bytes.try_decode<Contents>(opened.contents) else fail :unreadable
   if contents.kind != K.kind { fail :unreadable }
-  keys = bytes.try_decode<Map<K, Label>>(contents.keys) else fail :unreadable
+  keys = key_map.read<K>(contents.keys) else fail :unreadable
   snapshot = Snapshot { kind: contents.kind, run: contents.run, keys, handles: contents.handles }
   if not snapshot.has_sound_handles() { fail :unreadable }
   snapshot
@@ -126,7 +148,7 @@ pub spec fn Snapshot.is_spelled_by<K: Key + Copy + Owned + Bytes<Anywhere>>(
     and envelope.version_of(sealed) == format_version
     and any contents: Contents {
       bytes.spells(envelope.contents_of(sealed), contents)
-        and bytes.spells(contents.keys, @keys)
+        and key_map.spells(contents.keys, @keys)
         and contents.kind == @kind
         and contents.run == @run
         and identical(contents.handles, @handles)

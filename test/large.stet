@@ -1,5 +1,6 @@
 // Takes a million keys through the shapes that would show a deep recursion or quadratic work.
 import groups { Groups }
+import tasks
 
 const key_count = 1 << 20
 
@@ -109,6 +110,17 @@ fn restart_with_a_huge_oldest_key() {
   check(loaded.group_of("0")?.size() == key_count + 1, "the group is loaded")
 }
 
+// The snapshot takes 480 MB.
+fn restart_with_long_keys() {
+  count = 500_000
+  var people = Groups<Text>.new(run: 1)
+  for key in 0..count { people.add("{key}".pad_end(1000)) }
+
+  limits = tasks.Limits { memory: count * (2 * 1008 + 200) }
+  loaded = Groups<Text>.load(tasks.isolated(limits: limits, () => people.save()), run: 2)
+  check(loaded.key_count() == count and loaded.group_count() == count, "the long keys are loaded")
+}
+
 fn main() {
   hollow_out_a_tall_tree()
   outlive_a_long_chain()
@@ -116,4 +128,5 @@ fn main() {
   save_what_is_left_of_a_million()
   restart_with_a_million_handles()
   restart_with_a_huge_oldest_key()
+  restart_with_long_keys()
 }

@@ -108,4 +108,8 @@ stet accept
 printed=$(stet run src/main.stet -- "$snapshot")
 [ "${printed#* }" = 103 ]
 
+# Stet refuses an upgrade that makes two saved keys equal.
+write_program 2 none | sed 's/old.shop +% 100/old.shop \/ 2/' > src/main.stet
+stet check 2>&1 | grep 'that differ could now be equal'
+
 exit $status

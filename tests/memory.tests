@@ -205,10 +205,8 @@ fn expect_saved_within_limit<K: Key + Copy + Owned + KeyKind + Bytes<Anywhere>>(
   handle_count: Int,
 ) {
   size = groups.save().size
-  limits = tasks.Limits {
-    memory: 2 * size + 200 * (groups.key_count() + handle_count) + spare_bytes,
-  }
-
+  twice = 2 * (size + 4096)  // An allocation may be rounded up to whole pages.
+  limits = tasks.Limits { memory: twice + 200 * (groups.key_count() + handle_count) + spare_bytes }
   expect tasks.isolated(limits: limits, () => groups.save().size) == size
 }
 

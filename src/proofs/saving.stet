@@ -5,6 +5,27 @@ spec fn Groups.has_roots(self, roots: Set<Node>) -> Bool {
   every root: Node { roots.has(root) == @partition.has_group(root) }
 }
 
+// The Map that a snapshot of these entries holds. Only proofs call it, but a spec can't build a
+// Map.
+fn as_map<K: Key + Copy + Owned>(entries: [Entry<K>]) -> Map<K, Label> {
+  require entries.size < 1 << 32
+  claim terminates
+  claim never panics
+  claim if entries.all_distinct(entry => copy entry.key) { key_map.lists(entries, result) }
+
+  var keys = Map<K, Label>()
+  for at, entry in entries {
+    invariant keys.size <= at
+    invariant if entries.all_distinct(entry => copy entry.key) {
+      key_map.lists(entries[..at], keys)
+    }
+
+    keys[copy entry.key] = entry.label
+  }
+
+  keys
+}
+
 spec fn Groups.has_labeled_keys(self, keys: Map<K, Label>, roots: Set<Node>) -> Bool {
   keys.size == @key_count()
     and (every key: K { keys.has(key) == @has(key) })
