@@ -20,6 +20,7 @@ None.
 14. An emptied collection answers as a new one with its run number does, apart from the identity of new handles. No key, grouping or age from before shows in any later answer.
 15. No upgrade is skipped or applied twice to a key that's declared as README.md shows.
 16. If saving succeeds, there's a run number under which the snapshot loads, with exactly the keys, groups, ages and handles that I saved.
+17. Saving fails only for the largest run number, or for a key that wouldn't read back as itself. A failed save changes nothing.
 
 ## Other rules
 - Adding a key that's already there keeps its group and its age. A key that's removed and added again is the youngest.

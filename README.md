@@ -92,6 +92,7 @@ With text or whole-number keys, saving needs at most about twice the snapshot's 
 | Case | Why |
 |-|-|
 | `:largest_run` | The run number is the largest Int, so there's no greater one to load the snapshot with. Every other call still works. |
+| `:lossy_key` | A key that's in the collection wouldn't read back as itself. Text and whole numbers always do. If both cases apply, you get `:largest_run`. |
 
 `load` fails with a `LoadError`:
 
@@ -114,7 +115,7 @@ data Account { shop: Int, name: Text }
 Account is Bytes { is_saved = true }
 Account is KeyKind { kind = "shop account" }
 ```
-The kind's name goes in each snapshot, and has to match when it's loaded, so choose your own and keep it. A key has to read back as it was written, so don't `skip` a field, and its type can't contain itself. For a tuple or someone else's type, declare a record or a `distinct` type. `stet doc BYTES SCHEMAS` says how such a type is written, and how it may change later.
+The kind's name goes in each snapshot, and has to match when it's loaded, so choose your own and keep it. Its type can't `skip` a field, or contain itself. `save` reads each such key back, and fails while any comes back changed, as "Ann" would from a type that writes itself in lower case. For a tuple or someone else's type, declare a record or a `distinct` type. `stet doc BYTES SCHEMAS` says how such a type is written, and how it may change later.
 
 **Say `is_saved = true` from the start, and in every later version.** It puts the key's version in each snapshot, along with those of any records inside it, so loading applies each upgrade since the save exactly once. Say it too on any other type of yours that's saved with such keys in it. To give the account a second version, put this in place of the `data` and `Bytes` lines above:
 
@@ -162,7 +163,7 @@ These rules are proved for Int and Text keys. Other kinds of key run the same co
 - A handle's text reads back as that handle, different handles have different texts, and no other text reads as one.
 
 **Snapshots**
-- Saving fails exactly when the run number is the largest Int.
+- With Int and Text keys, saving fails exactly when the run number is the largest Int.
 - What was saved loads under any greater run number, of which there's at least one, and fails with `:stale_run` under any other.
 - The loaded collection has the same keys and groups, and an older key is still older. Each handle leads where it did, and each group has the same current handle, or still none.
 - A snapshot is unreadable if it's cut short, has bytes added or has any one byte changed.
@@ -181,6 +182,7 @@ These rules are proved for Int and Text keys. Other kinds of key run the same co
 ## What's only tested
 - **Bytes.** With Int keys, the heap holds at most 1,000 bytes for each live key and 1,200 for each working handle, plus 2,000, as thousands of keys and handles come and go (tests/memory.tests). That counts every table's spare room. A cleared collection holds no more than a new one. Saving stays within the limit above, plus 10 KB. Whether the runtime hands freed memory back to the system isn't checked.
 - **Snapshots.** That one holds nothing of a removed key, and is small once most keys have left; that another kind of key, or an unknown version, is refused as such; that other kinds of key can be saved; and that the first version's snapshots and handle texts are still read (tests/snapshot_bytes.tests, tests/handle_text.tests). Loading the densest snapshots of Int keys that were tried takes at most 100 bytes for each of theirs, plus 20,000, and forged counts and labels take no room. A key of your own with a large optional field can take far more.
+- **Lossy keys.** Saving fails for a key exactly when one of your own wouldn't read back (tests/lossy_keys.tests).
 - **Upgrades.** A key that's declared as above gets each upgrade exactly once, whether or not you keep it in other saved data (test/upgrades.sh, tests/upgraded_keys.tests).
 - **Carrying on.** Each call is proved by itself. That a whole history of calls, saves and returns to earlier snapshots gives the right answers is tested against the plain model. That a cleared collection saves the same bytes as a new one, and that clearing leaves a copy alone, is in tests/clearing.tests.
 - **The rest of tidying.** A change shortens the whole way from a key to its root, and not just the key's own link. Removing or splitting off a key tidies the way that it leaves, as moving one does (tests/tidying.tests).

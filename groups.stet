@@ -76,7 +76,7 @@ pub type Handle = handles.Handle
 // version doesn't, so its upgrades may be skipped or repeated. README.md says when it can be added.
 pub trait KeyKind = snapshot.KeyKind
 
-// Why a collection can't be saved: `:largest_run`.
+// Why a collection can't be saved: `:largest_run` or `:lossy_key`.
 pub type SaveError = snapshot.SaveError
 
 // Why a snapshot was refused: `:stale_run(saved_run)`, `:unknown_version(version)` or
@@ -139,9 +139,11 @@ pub fn Groups.save<K: Key + Copy + Owned + KeyKind + Bytes<Anywhere>>(self) -> L
   claim terminates
   claim never panics
   claim (fails :largest_run) == (@run() == Int.max_value())
+  claim if fails :lossy_key { not bytes.is_lossless<K>() }
   claim if succeeds { @is_saved_in(result) and envelope.is_intact(result) }
 
   if @handles.run == Int.max_value() { fail :largest_run }
+  if not @directory.nodes.all((key, _) => key_map.reads_back(key)) { fail :lossy_key }
   @encode()
 }
 

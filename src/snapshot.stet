@@ -43,11 +43,14 @@ data Contents is Bytes { kind: Text, run: Run, keys: List<u8>, handles: Map<Hand
 pub type SaveError =
   // The run number is the largest Int, so there's no greater one to load the snapshot with.
   | largest_run
+  // A key in the collection wouldn't read back as itself.
+  | lossy_key
 
 pub SaveError is Shown {
   fn text(self) -> Text {
     match self {
       :largest_run => "the run number is the largest there is, so a snapshot could never be loaded"
+      :lossy_key => "a key wouldn't read back as itself, so a snapshot would lose it"
     }
   }
 }

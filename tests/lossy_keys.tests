@@ -1,7 +1,7 @@
 // Keys of a caller's own that don't always read back as they were written.
 import bytes { Anywhere, Bytes }
 import format
-import groups { Groups, KeyKind }
+import groups { Groups, KeyKind, SaveError }
 
 // It writes itself in lower case.
 data Name { text: Text }
@@ -20,7 +20,7 @@ test "saving fails while a key wouldn't read back, and changes nothing" {
   var people = Groups<Name>.new(run: 1)
   for text in ["bo", "Ann"] { people.add(name(text)) }
   people.merge(name("bo"), name("Ann"))
-  expect people.save() fails
+  expect people.save() fails :lossy_key
   expect people.groups().map(group => group.members()) == [[name("bo"), name("Ann")]]
 
   people.remove(name("Ann"))
@@ -31,10 +31,18 @@ test "saving fails while a key wouldn't read back, and changes nothing" {
 test "saving fails for two keys that are written alike, until the collection is emptied" {
   var people = Groups<Name>.new(run: 1)
   for text in ["Ann", "ann"] { people.add(name(text)) }
-  expect people.save() fails
+  expect people.save() fails :lossy_key
 
   people.clear()
   expect Groups<Name>.load(people.save(), run: 2).key_count() == 0
+}
+
+test "the run number is reported before a key, and each error says what's wrong" {
+  var people = Groups<Name>.new(run: Int.max_value())
+  people.add(name("Ann"))
+  expect people.save() fails :largest_run
+  expect "{SaveError.largest_run}".starts_with("the run number is the largest")
+  expect "{SaveError.lossy_key}".starts_with("a key wouldn't read back as itself")
 }
 
 // Saving has to fail if one of the keys is lossy, and otherwise keep them all.
@@ -48,7 +56,7 @@ fn expect_kept_or_refused<K: Key + Copy + Owned + KeyKind + Bytes<Anywhere>>(
     saved.merge(key, keys[at / 2 * 2])
   }
 
-  snapshot = saved.save() catch _ {
+  snapshot = saved.save() catch :lossy_key {
     expect keys.any(is_lossy)
     return
   }
