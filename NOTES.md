@@ -21,6 +21,7 @@ None.
 15. No upgrade is skipped or applied twice to a key that's declared as README.md shows.
 16. If saving succeeds, there's a run number under which the snapshot loads, with exactly the keys, groups, ages and handles that I saved.
 17. Saving fails only for the largest run number, or for a key that wouldn't read back as itself. A failed save changes nothing.
+18. README.md's restart program carries on from its last save, and never repeats a run number, whatever the clock says.
 
 ## Other rules
 - Adding a key that's already there keeps its group and its age. A key that's removed and added again is the youngest.
@@ -32,6 +33,7 @@ None.
 - A group ends when its last member moves out, and isn't absorbed by the group that the member joins.
 - Emptying a collection ends every group, so no handle from before leads anywhere there again, even if its keys come back. The numbering of handles carries on.
 - Any Int can be a run number, even a negative one.
+- README.md's restart program stops with an error if its counter file doesn't hold a number.
 - A handle has just one text. Another spelling of its numbers, such as one with a plus sign, a leading zero or a space, is refused.
 - Each type of whole number is its own kind of key, so a snapshot of u32 keys doesn't load as Int keys. An empty snapshot has a kind too.
 - A damaged snapshot is unreadable, even if the damage is to its version. So is one with keys of another kind. Only a snapshot that can be read is refused for its run number.

@@ -57,19 +57,37 @@ A group only gets a handle if you ask for one. Each old handle keeps a small rec
 `save()` returns bytes for you to store. The package itself uses no files, clock or randomness. Each time that this program starts, it carries on from its last save.
 
 ```stet
+import error
 import io
 import local/groups { Groups, Handle }
 
-fn open_people(run: Int) -> Groups<Text> {
+// Returns a run number that's greater than `after` and than every earlier one. It's stored before
+// it's used, so a crash can't repeat it.
+fn new_run(after: Int) -> Int {
+  var run = after
+  io.update("people.run", stored => {
+    last = (stored else "0").to_int() else fail error.other("people.run is damaged")
+    run = max(last, after) + 1
+    "{run}".into_bytes()
+  })
+
+  run
+}
+
+fn open_people() -> Groups<Text> {
+  // Even a first start needs one. Counting from the clock skips those of runs that used the time.
+  run = new_run(after: Clock.now().ms())
   saved = io.read("people.snapshot") catch io.Error { reason: :missing, .. } {
-    return Groups.new(run)  // Even a first start needs one, in case it crashes before it saves.
+    return Groups.new(run)
   }
 
-  Groups<Text>.load(saved, run)
+  Groups<Text>.load(saved, run) catch :stale_run(saved_run) {
+    Groups<Text>.load(saved, new_run(after: saved_run))
+  }
 }
 
 fn main() {
-  var people = open_people(run: Clock.now().ms())
+  var people = open_people()
 
   // This handle's text would come from your database, where an earlier run put it.
   if Env.args() is [text] and Handle.read(text) is some(handle) {
@@ -81,9 +99,14 @@ fn main() {
   io.save("people.snapshot", people.save())
 }
 ```
+It won't build until you allow it its two files. In your package.stet, add this line to the block that begins `limits src/main.stet`:
+
+```
+  may edit people.run, people.snapshot
+```
 A loaded collection has the keys, groups, ages and handles of the saved one, and no vacant nodes. Whatever happened after the save is lost. So a handle that has died since then works again, and one that was given out since then leads nowhere.
 
-**Never repeat a run number.** A handle is a run number and a serial number. If two runs share a number, they give out the same handles, and one that your database kept from the first silently leads to an unrelated group in the second. Loading refuses a number that isn't greater than the saved collection's, but it can't know of a run that crashed before it saved. So the saved number plus one isn't safe. The start time is, so long as the clock never goes back and no two collections start in the same tick. A counter that you store before you use it is safe too.
+**Never repeat a run number.** A handle is a run number and a serial number. If two runs share a number, they give out the same handles, and one that your database kept from the first silently leads to an unrelated group in the second. Loading refuses a number that isn't greater than the saved collection's, but it can't know of a run that crashed before it saved. So the saved number plus one isn't safe. Nor is the start time, since a clock can go back. A counter that you store before you use it is, as people.run is above. Keep that file, even if you go back to an older snapshot. If it's missing, the program counts on from the clock or the snapshot, whichever is greater, and can't know of a run that crashed with a greater number still.
 
 With text or whole-number keys, saving needs at most about twice the snapshot's size on top of the collection, counting the snapshot itself, plus 200 bytes for each key and handle. Half a million text keys of 1,000 bytes take 555 MB, and saving them raises that to 1,540 MB, for a snapshot of 480 MB.
 
@@ -184,6 +207,7 @@ These rules are proved for Int and Text keys. Other kinds of key run the same co
 - **Snapshots.** That one holds nothing of a removed key, and is small once most keys have left; that another kind of key, or an unknown version, is refused as such; that other kinds of key can be saved; and that the first version's snapshots and handle texts are still read (tests/snapshot_bytes.tests, tests/handle_text.tests). Loading the densest snapshots of Int keys that were tried takes at most 100 bytes for each of theirs, plus 20,000, and forged counts and labels take no room. A key of your own with a large optional field can take far more.
 - **Lossy keys.** Saving fails for a key exactly when one of your own wouldn't read back (tests/lossy_keys.tests).
 - **Upgrades.** A key that's declared as above gets each upgrade exactly once, whether or not you keep it in other saved data (test/upgrades.sh, tests/upgraded_keys.tests).
+- **The restart program.** Whatever the clock says, and through crashes and power losses, it carries on from its last save and repeats no run number (restart/main.tests). test/restart.sh builds it as it's shown.
 - **Carrying on.** Each call is proved by itself. That a whole history of calls, saves and returns to earlier snapshots gives the right answers is tested against the plain model. That a cleared collection saves the same bytes as a new one, and that clearing leaves a copy alone, is in tests/clearing.tests.
 - **The rest of tidying.** A change shortens the whole way from a key to its root, and not just the key's own link. Removing or splitting off a key tidies the way that it leaves, as moving one does (tests/tidying.tests).
 - **Work.** With 16 times the keys, a call takes at most twice the steps on average, in the shapes that tests/work.tests tries. Those include every call on a few keys among many others, and listing, saving and loading, counted for each key. Clearing takes at most a tenth of the steps of removing each key. test/large.stet takes a million keys through the built package. The times, the megabytes and the 95 bytes above were only measured.

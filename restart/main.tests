@@ -3,6 +3,7 @@ import server/scenarios {
   CommandResult, checkpoint, move_clock, power_loss, read_file_bytes, remove_file, run_command,
   write_file,
 }
+import tasks
 
 with scenarios
 
@@ -83,5 +84,24 @@ test "a kill, a power loss or a failing disk never stops it, or repeats a handle
     undo_save(none)
     ran = start_at(in_2027)
     expect ran.exit_code == 0 and ran.stdout != lost
+  })
+}
+
+fn print_new_run() -> u8 {
+  Console.print("{new_run(after: 0) catch _ { return 1 }}")
+  0
+}
+
+test "runs that start at once get different run numbers" {
+  scenarios.run(print_new_run, autostart: false, () => {
+    printed = simulate(only: [], () => tasks.map_index(3, _ => run_command("").stdout))
+    expect printed.sorted() == ["1\n", "2\n", "3\n"]
+  })
+}
+
+test "a damaged counter stops it, and isn't taken for a first start" {
+  scenarios.run(main, autostart: false, files: [("people.run", "")], () => {
+    expect run_command("")
+      == CommandResult { exit_code: 1, stderr: "error: people.run is damaged\n" }
   })
 }

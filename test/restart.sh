@@ -9,7 +9,7 @@ cd "$program"
 stet new . tool empty
 stet add "$package" local/groups
 
-sed -n '/^import io$/,/^```$/p' "$package/README.md" | sed '$d' > src/main.stet
+sed -n '/^import error$/,/^```$/p' "$package/README.md" | sed '$d' > src/main.stet
 grep -v '^import' src/main.stet > shown
 grep -v '^import' "$package/restart/main.stet" | diff - shown
 
