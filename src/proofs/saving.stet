@@ -14,14 +14,7 @@ fn as_map<K: Key + Copy + Owned>(entries: [Entry<K>]) -> Map<K, Label> {
   claim if entries.all_distinct(entry => copy entry.key) { key_map.lists(entries, result) }
 
   var keys = Map<K, Label>()
-  for at, entry in entries {
-    invariant keys.size <= at
-    invariant if entries.all_distinct(entry => copy entry.key) {
-      key_map.lists(entries[..at], keys)
-    }
-
-    keys[copy entry.key] = entry.label
-  }
+  for entry in entries { keys[copy entry.key] = entry.label }
 
   keys
 }
