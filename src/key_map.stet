@@ -88,7 +88,7 @@ pub fn read<K: Key + Copy + Owned + Bytes<Anywhere>>(written: [u8]) -> Map<K, La
   if written[..at] != header(count) { return none }
 
   var keys = Map<K, Label>()
-  keys.reserve(min(count, written.size / 2))  // The count may be forged.
+  if count <= written.size / 2 { keys.reserve(count) }  // Any larger one is forged.
   for i in 0..count {
     invariant every saved: Map<K, Label> {
       if spells(written, saved) {
