@@ -138,7 +138,7 @@ data Account { shop: Int, name: Text }
 Account is Bytes { is_saved = true }
 Account is KeyKind { kind = "shop account" }
 ```
-The kind's name goes in each snapshot, and has to match when it's loaded, so choose your own and keep it. Its type can't `skip` a field, or contain itself. `save` reads each such key back, and fails while any comes back changed, as "Ann" would from a type that writes itself in lower case. For a tuple or someone else's type, declare a record or a `distinct` type. `stet doc BYTES SCHEMAS` says how such a type is written, and how it may change later.
+The kind's name goes in each snapshot, and has to match when it's loaded, so choose your own and keep it. A key's type can't `skip` a field, or contain itself. `save` reads each such key back, and fails while any comes back changed, as "Ann" would from a type that writes itself in lower case. For a tuple or someone else's type, declare a record or a `distinct` type. `stet doc BYTES SCHEMAS` says how such a type is written, and how it may change later.
 
 **Say `is_saved = true` from the start, and in every later version.** It puts the key's version in each snapshot, along with those of any records inside it, so loading applies each upgrade since the save exactly once. Say it too on any other type of yours that's saved with such keys in it. To give the account a second version, put this in place of the `data` and `Bytes` lines above:
 
@@ -186,7 +186,7 @@ These rules are proved for Int and Text keys. Other kinds of key run the same co
 - A handle's text reads back as that handle, different handles have different texts, and no other text reads as one.
 
 **Snapshots**
-- With Int and Text keys, saving fails exactly when the run number is the largest Int.
+- Saving Int or Text keys fails exactly when the run number is the largest Int.
 - What was saved loads under any greater run number, of which there's at least one, and fails with `:stale_run` under any other.
 - The loaded collection has the same keys and groups, and an older key is still older. Each handle leads where it did, and each group has the same current handle, or still none.
 - A snapshot is unreadable if it's cut short, has bytes added or has any one byte changed.
