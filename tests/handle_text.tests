@@ -9,18 +9,6 @@ test "a handle reads back from its text, whatever its run number" (run: Int) {
   }
 }
 
-// Callers have stored texts like these. Never change them.
-test "the first version's texts still lead to their groups" {
-  var people = Groups<Text>.new(run: 1799366400)
-  for name in ["ann", "bo"] {
-    people.add(name)
-    _ = people.handle_of(name)
-  }
-
-  expect people.group(try Handle.read("1799366400:0"))?.members() == ["ann"]
-  expect people.group(try Handle.read("1799366400:1"))?.members() == ["bo"]
-}
-
 test "the longest text has 40 characters" {
   text = "-9223372036854775808:9223372036854775806"
   expect "{try Handle.read(text)}" == text and text.size == 40

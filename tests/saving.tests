@@ -1,16 +1,11 @@
 import groups { Groups, Handle }
-import ./helpers { groups_of, listing }
+import ./helpers { groups_of, listing, sample }
 
 test "groups, ages and handles outlast a restart" {
-  var people = groups_of("ann, bo, cy, di, ed")
-  texts = ["{people.handle_of("ann")}", "{people.handle_of("cy")}"]
-  for (a, b) in [("ann", "cy"), ("ann", "ed"), ("bo", "di")] { people.merge(a, b) }
-  people.remove("ann")
-
-  var loaded = Groups<Text>.load(people.save(), run: 1)
+  var loaded = Groups<Text>.load(sample().save(), run: 6)
   expect loaded.key_count() == 4 and loaded.group_count() == 2 and loaded.old_handle_count() == 1
   expect listing(loaded) == "bo di, cy ed"
-  (current, absorbed) = (try Handle.read(texts[0]), try Handle.read(texts[1]))
+  (current, absorbed) = (try Handle.read("5:0"), try Handle.read("5:1"))
   for handle in [current, absorbed] {
     expect loaded.group(handle)?.members() == ["cy", "ed"]
     expect loaded.current_handle(handle) == current

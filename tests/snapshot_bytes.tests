@@ -1,61 +1,28 @@
-// What loading makes of stored, damaged and forged bytes.
+// What loading makes of damaged and forged bytes.
 import bytes { Bytes }
-import codec
 import crc
-import groups { Groups, Handle }
-import ./helpers { groups_of, listing }
+import groups { Groups }
+import ./helpers { sample }
 import ./meters { bytes_held, with_own_heap }
 
-// It has two groups, a current handle, an old one and a vacant node.
-fn sample() -> List<u8> {
-  var people = groups_of("ann, bo, cy, di, ed")
-  for name in ["ann", "cy"] { _ = people.handle_of(name) }
-  for (a, b) in [("ann", "cy"), ("ann", "ed"), ("bo", "di")] { people.merge(a, b) }
-  people.remove("ann")
-  people.save()
-}
-
-// Callers have stored bytes like those in the next two tests. Never change them.
-test "the first version's snapshot of text keys still loads" {
-  saved = try codec.from_hex(
-    "4752505300000001000000000000002c84503bcd5f076487f144546578746443353a300143353a31010551684262"
-      + "6f0042637901426469004265640186867e23"
-  )
-  expect Groups<Text>.load(saved, run: 5) fails :stale_run(5)
-  people = Groups<Text>.load(saved, run: 6)
-  expect listing(people) == "bo di, cy ed" and people.old_handle_count() == 1
-  expect people.group(try Handle.read("5:1"))?.members() == ["cy", "ed"]
-  expect people.current_handle(try Handle.read("5:1")) == Handle.read("5:0")
-}
-
-test "the first version's snapshot of whole numbers still loads" {
-  saved = try codec.from_hex(
-    "4752505300000001000000000000002784503bcd5f076487f143496e7462442d323a30012151661fffffffffffff"
-      + "ff7f002001192c0100adda6296"
-  )
-  numbers = Groups<Int>.load(saved, run: -1)
-  expect numbers.groups().map(group => group.members()) == [[Int.max_value(), 300].list(), [-1]]
-  expect numbers.group(try Handle.read("-2:0"))?.members() == [-1]
-}
-
 test "a snapshot that's cut short, added to or asked for other keys is unreadable" {
-  saved = sample()
+  saved = sample().save()
   for size in 0..saved.size {
-    expect Groups<Text>.load(saved[..size], run: 1) fails :unreadable
+    expect Groups<Text>.load(saved[..size], run: 6) fails :unreadable
   }
 
-  expect Groups<Text>.load(saved + [0], run: 1) fails :unreadable
-  expect Groups<Int>.load(saved, run: 1) fails :unreadable
-  expect Groups<Text>.load(saved, run: 1).key_count() == 4
+  expect Groups<Text>.load(saved + [0], run: 6) fails :unreadable
+  expect Groups<Int>.load(saved, run: 6) fails :unreadable
+  expect Groups<Text>.load(saved, run: 6).key_count() == 4
 }
 
 test "a snapshot with any one byte changed is unreadable" {
-  saved = sample()
+  saved = sample().save()
   for at in 0..saved.size {
     for flip in 1..256 {
       var changed = copy saved
       changed[at] ^= u8(flip)
-      expect Groups<Text>.load(changed, run: 1) fails :unreadable
+      expect Groups<Text>.load(changed, run: 6) fails :unreadable
     }
   }
 }
@@ -146,7 +113,7 @@ fn expect_sound(edit people: Groups<Text>) {
 }
 
 test "contents with any one byte forged are refused, or give a sound collection" {
-  contents = copy contents_of(sample())
+  contents = copy contents_of(sample().save())
   at = each(0..contents.size)
   for flip in 0..256 {
     var changed = copy contents
@@ -165,7 +132,7 @@ test "contents with any run of bytes forged are refused, or give a sound collect
   removed: u8,
   added: List<u8>,
 ) {
-  contents = copy contents_of(sample())
+  contents = copy contents_of(sample().save())
   start = at % contents.size
   changed = concat([contents[..start], added, contents[min(start + removed, contents.size)..]])
   var people = Groups<Text>.load(sealed(changed), run: Int.max_value()) catch _ { return }

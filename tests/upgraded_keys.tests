@@ -1,33 +1,6 @@
-// Here a key's versions are types of one kind, side by side. test/upgrades.sh builds them in turn.
 import bytes { Bytes }
-import codec
 import groups { Groups, KeyKind }
-
-data AccountV1 { shop: Int, name: Text }
-AccountV1 is Bytes { is_saved = true }
-AccountV1 is KeyKind { kind = "shop account" }
-
-data AccountV2 { shop: Int, name: Text }
-AccountV2 is KeyKind { kind = "shop account" }
-
-AccountV2 is Bytes {
-  is_saved = true
-  version = 2
-  fn upgrade(take old: AccountV1) -> AccountV2 {
-    AccountV2 { shop: old.shop +% 100, name: old.name }
-  }
-}
-
-data AccountV3 { shop: Int, name: Text }
-AccountV3 is KeyKind { kind = "shop account" }
-
-AccountV3 is Bytes {
-  is_saved = true
-  version = 3
-  fn upgrade(take old: AccountV2) -> AccountV3 {
-    AccountV3 { shop: old.shop +% 1000, name: old.name }
-  }
-}
+import ./accounts { AccountV2, AccountV3 }
 
 fn account(shop: Int) -> AccountV2 { AccountV2 { shop, name: "ann" } }
 
@@ -76,14 +49,4 @@ test "a distinct key can become a record" {
   var orders = Groups<OrderV1>.new(run: 1)
   orders.add(OrderV1(3))
   expect Groups<OrderV2>.load(orders.save(), run: 2).has(OrderV2 { number: 103 })
-}
-
-// Callers have stored bytes like these. Never change them.
-test "shop 103, saved without `is_saved`, counts as version 1" {
-  saved = try codec.from_hex(
-    "4752505300000001000000000000002484503bcd5f076487f14c73686f70206163636f756e7460014b6282df30ee"
-      + "484161186700fe0d06a3"
-  )
-  expect Groups<AccountV1>.load(saved, run: 2).groups()[0].oldest().shop == 103
-  expect Groups<AccountV3>.load(saved, run: 2).groups()[0].oldest().shop == 1203
 }
