@@ -27,6 +27,13 @@ test "it carries on from a snapshot that was saved under a wrong clock" {
   })
 }
 
+test "with no snapshot, it counts on from a stored number that's ahead of the clock" {
+  scenarios.run(main, autostart: false, files: [("people.run", "4102444800005")], () => {
+    expect start_at(in_2027) == CommandResult { stdout: "4102444800006:0\n" }
+    expect read_file_bytes("people.run")?.utf8_lossy() == "4102444800006"
+  })
+}
+
 // Leaves the snapshot as a run that crashed before it saved would have.
 fn undo_save(before: [u8]?) {
   if before is some(saved) {

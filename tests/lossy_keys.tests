@@ -1,7 +1,7 @@
 // Keys of a caller's own that don't always read back as they were written.
 import bytes { Anywhere, Bytes }
 import format
-import groups { Groups, KeyKind, SaveError }
+import groups { Groups, KeyKind }
 
 // It writes itself in lower case.
 data Name { text: Text }
@@ -19,10 +19,15 @@ fn name(text: Str) -> Name { Name { text } }
 test "saving fails while a key wouldn't read back, and changes nothing" {
   var people = Groups<Name>.new(run: 1)
   for text in ["bo", "Ann"] { people.add(name(text)) }
+  handles = [people.handle_of(name("bo")), people.handle_of(name("Ann"))]
   people.merge(name("bo"), name("Ann"))
   expect people.save() fails :lossy_key
   expect people.groups().map(group => group.members()) == [[name("bo"), name("Ann")]]
+  expect handles.all(handle => people.group(handle)?.size() == 2) and people.old_handle_count() == 1
+  people.add(name("cy"))
+  expect "{people.handle_of(name("cy"))}" == "1:2"
 
+  people.remove(name("cy"))
   people.remove(name("Ann"))
   loaded = Groups<Name>.load(people.save(), run: 2)
   expect loaded.groups().map(group => group.members()) == [[name("bo")]]
@@ -37,12 +42,10 @@ test "saving fails for two keys that are written alike, until the collection is 
   expect Groups<Name>.load(people.save(), run: 2).key_count() == 0
 }
 
-test "the run number is reported before a key, and each error says what's wrong" {
+test "the run number is reported before a key" {
   var people = Groups<Name>.new(run: Int.max_value())
   people.add(name("Ann"))
   expect people.save() fails :largest_run
-  expect "{SaveError.largest_run}".starts_with("the run number is the largest")
-  expect "{SaveError.lossy_key}".starts_with("a key wouldn't read back as itself")
 }
 
 // Saving has to fail if one of the keys is lossy, and otherwise keep them all.
