@@ -1,6 +1,7 @@
 // Takes a million keys through the shapes that would show a deep recursion or quadratic work.
 import groups { Groups }
 import tasks
+import ../tests/shapes { merge_into_tall_tree, singletons }
 
 const key_count = 1 << 20
 
@@ -8,20 +9,10 @@ fn check(holds: Bool, rule: Str) {
   if not holds { panic("broken: {rule}") }
 }
 
-fn singletons() -> Groups<Int> {
-  var numbers = Groups<Int>.new()
-  for key in 0..key_count { numbers.add(key) }
-  numbers
-}
-
 // The even keys are the tree's inner nodes, so removing them first leaves the most vacant nodes.
 fn hollow_out_a_tall_tree() {
-  var numbers = singletons(), half = 1
-  while half < key_count {
-    for first in 0..key_count by 2 * half { numbers.merge(first, first + half) }
-    half *= 2
-  }
-
+  var numbers = singletons(key_count)
+  merge_into_tall_tree(edit numbers, key_count)
   handle = numbers.handle_of(0)
   for parity in 0..2 {
     for key in parity..key_count by 2 {
@@ -38,7 +29,7 @@ fn hollow_out_a_tall_tree() {
 
 // Each key absorbs all the younger ones, which makes the heap and the handles' history one chain.
 fn outlive_a_long_chain() {
-  var numbers = singletons()
+  var numbers = singletons(key_count)
   handles = List.filled_by(key_count, key => numbers.handle_of(key))
   for key in reverse 1..key_count { numbers.merge(key - 1, key) }
   check(numbers.group_of(0)?.members() == List.filled_by(key_count, key => key), "all are listed")
@@ -56,8 +47,7 @@ fn outlive_a_long_chain() {
 }
 
 fn clear_a_million() {
-  var numbers = Groups<Int>.new()
-  for key in 0..1_000_000 { numbers.add(key) }
+  var numbers = singletons(1_000_000)
   for key in 0..1_000_000 by 2 { numbers.merge(key, key + 1) }
   check(numbers.clear() == 1_000_000 and numbers.stored_nodes() == 0, "clearing leaves nothing")
 
@@ -83,7 +73,7 @@ fn save_what_is_left_of_a_million() {
 
 // A pair's second key has an old handle, and its first a current one.
 fn restart_with_a_million_handles() {
-  var numbers = singletons()
+  var numbers = singletons(key_count)
   handles = List.filled_by(key_count, key => numbers.handle_of(key))
   for key in 0..key_count by 2 { numbers.merge(key, key + 1) }
 

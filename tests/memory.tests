@@ -3,6 +3,7 @@ import bytes { Anywhere, Bytes }
 import groups { Groups, Handle, KeyKind }
 import tasks
 import ./meters { bytes_held, with_own_heap }
+import ./shapes { singletons }
 
 // A node takes about 120 bytes in all the tables. A key may have four, in lists that are half full.
 const bytes_per_key = 1000
@@ -41,8 +42,7 @@ test "the bytes held follow the population down, whichever keys leave first" {
 test "the bytes held don't creep up while keys come and go, and are corrected" {
   with_own_heap(() => {
     start = bytes_held()
-    var numbers = Groups<Int>.new()
-    for key in 0..8 { numbers.add(key) }
+    var numbers = singletons(8)
     for key in 8..peak {
       numbers.add(key)
       numbers.merge(key, key - 3)
@@ -80,17 +80,11 @@ fn absorb_with_handles(edit numbers: Groups<Int>, edit handles: List<Handle>) {
   for key in 1..peak { numbers.merge(0, key) }
 }
 
-fn singletons() -> Groups<Int> {
-  var numbers = Groups<Int>.new()
-  for key in 0..peak { numbers.add(key) }
-  numbers
-}
-
 // The keys all stay, so whatever is held beyond `start` is for handles.
 test "forgetting old handles gives their bytes back" {
   is_one_by_one = each(true, false)
   with_own_heap(() => {
-    var numbers = singletons(), handles = empty_handle_list()
+    var numbers = singletons(peak), handles = empty_handle_list()
     start = bytes_held()
     absorb_with_handles(edit numbers, edit handles)
     if is_one_by_one {
@@ -112,7 +106,7 @@ test "a group that ends gives back the bytes of all its handles, while other gro
   with_own_heap(() => {
     var handles = empty_handle_list()
     start = bytes_held()
-    var numbers = singletons()
+    var numbers = singletons(peak)
     absorb_with_handles(edit numbers, edit handles)
     numbers.add(-1)
     survivor = numbers.handle_of(-1)
@@ -128,7 +122,7 @@ test "a group that ends gives back the bytes of all its handles, while other gro
 test "the bytes held follow the population down when every group has a handle" {
   with_own_heap(() => {
     start = bytes_held()
-    var numbers = singletons()
+    var numbers = singletons(peak)
     for key in 0..peak { _ = numbers.handle_of(key) }
     for key in 0..peak {
       numbers.remove(key)
@@ -167,7 +161,7 @@ test "a group can absorb others forever, if its caller forgets their handles" {
 }
 
 test "a loaded collection's bytes follow its population down" {
-  var numbers = singletons(), handles = empty_handle_list()
+  var numbers = singletons(peak), handles = empty_handle_list()
   absorb_with_handles(edit numbers, edit handles)
   saved = numbers.save()
   with_own_heap(() => {

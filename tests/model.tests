@@ -220,54 +220,52 @@ fn random_step(edit rng: random.Rng, key_limit: u8, is_growing: Bool) -> Step {
   }
 }
 
+// Takes the step that `step_at` returns for each position, and compares the answers after each.
+fn expect_same_throughout(step_count: Int, key_limit: u8, step_at: fn(Int) -> Step, run: Int = 0) {
+  var real = Groups<u8>.new(run), model = Model { last_run: run }
+  for at in 0..step_count {
+    take_step(edit real, edit model, step_at(at))
+    expect_same_answers(real, model, key_limit)
+  }
+}
+
 // Generated lists of steps are too short to reach a compaction.
 test "a population that swells and shrinks gives the plain version's answers" {
   key_limit: u8 = 24
-  var real = Groups<u8>.new(), model = Model {}, rng = random.new(u64(each(0..8)))
-  for at in 0..900 {
-    take_step(edit real, edit model, random_step(edit rng, key_limit, at % 300 < 170))
-    expect_same_answers(real, model, key_limit)
-  }
+  var rng = random.new(u64(each(0..8)))
+  expect_same_throughout(900, key_limit, at => random_step(edit rng, key_limit, at % 300 < 170))
 }
 
 test "a population that's saved, and goes back to any of its saves, gives the plain version's answers" {
   key_limit: u8 = 16
-  var real = Groups<u8>.new(), model = Model {}, rng = random.new(u64(each(0..8)))
-  for at in 0..600 {
-    take_step(edit real, edit model, match rng.below(20) {
-      0 | 1 => :save
-      2 => :load(u8(rng.below(3)))
-      else => random_step(edit rng, key_limit, at % 200 < 140)
-    })
-
-    expect_same_answers(real, model, key_limit)
-  }
+  var rng = random.new(u64(each(0..8)))
+  expect_same_throughout(600, key_limit, at => match rng.below(20) {
+    0 | 1 => :save
+    2 => :load(u8(rng.below(3)))
+    else => random_step(edit rng, key_limit, at % 200 < 140)
+  })
 }
 
 test "a population with the largest run number gives the plain version's answers" {
   key_limit: u8 = 16
-  run = Int.max_value()
-  var real = Groups<u8>.new(run), model = Model { last_run: run }, rng = random.new(1)
-  for at in 0..400 {
-    take_step(edit real, edit model, random_step(edit rng, key_limit, at % 200 < 140))
-    take_step(edit real, edit model, :save)
-    expect_same_answers(real, model, key_limit)
-  }
+  var rng = random.new(1)
+  expect_same_throughout(
+    800,
+    key_limit,
+    at => if at % 2 == 0 { random_step(edit rng, key_limit, at % 400 < 280) } else { :save },
+    run: Int.max_value(),
+  )
 }
 
 test "a population that's cleared between saves and loads gives the plain version's answers" {
   key_limit: u8 = 8
-  var real = Groups<u8>.new(), model = Model {}, rng = random.new(u64(each(0..8)))
-  for _ in 0..600 {
-    take_step(edit real, edit model, match rng.below(30) {
-      0 => :clear
-      1 | 2 => :save
-      3 => :load(u8(rng.below(3)))
-      else => random_step(edit rng, key_limit, is_growing: rng.below(4) > 0)
-    })
-
-    expect_same_answers(real, model, key_limit)
-  }
+  var rng = random.new(u64(each(0..8)))
+  expect_same_throughout(600, key_limit, _ => match rng.below(30) {
+    0 => :clear
+    1 | 2 => :save
+    3 => :load(u8(rng.below(3)))
+    else => random_step(edit rng, key_limit, is_growing: rng.below(4) > 0)
+  })
 }
 
 // Random merges make trees that are too flat to need a rebuild.
@@ -288,9 +286,5 @@ test "a tall tree that's emptied from the inside gives the plain version's answe
     })
   }
 
-  var real = Groups<u8>.new(), model = Model {}
-  for step in steps {
-    take_step(edit real, edit model, step)
-    expect_same_answers(real, model, 17)
-  }
+  expect_same_throughout(steps.size, 17, at => steps[at])
 }

@@ -1,22 +1,15 @@
 // Vacant nodes are tidied by the calls that pass them, long before their group needs a rebuild.
 import groups { Groups }
+import ./shapes { merge_into_tall_tree, singletons }
 
 const outsider = 8
-
-// Joins the keys below 2^height. Each hangs from itself without its lowest bit, so the root is 0.
-fn merge_into_tall_tree(edit numbers: Groups<Int>, height: Int) {
-  for level in 0..height {
-    half = 1 << level
-    for first in 0..1 << height by 2 * half { numbers.merge(first, first + half) }
-  }
-}
 
 // Returns a group in which the way from key 7 to the root is 7, 6, a vacant node, 0. Nothing else
 // hangs from the vacant node, so a call frees it only if it shortens the whole way from 7.
 fn with_vacancy_above_seven() -> Groups<Int> {
-  var numbers = Groups<Int>.new()
-  for key in 0..=outsider { numbers.add(key) }
-  merge_into_tall_tree(edit numbers, 3)
+  var numbers = singletons(8)
+  merge_into_tall_tree(edit numbers, 8)
+  numbers.add(outsider)
   numbers.remove(5)
   numbers.remove(4)
   expect vacancies(numbers) == 1
@@ -66,9 +59,8 @@ test "a call leaves the vacant nodes that it doesn't pass" {
 test "a call tidies the whole way, however long it is" {
   height = each(3..=10)
   count = 1 << height
-  var numbers = Groups<Int>.new()
-  for key in 0..count { numbers.add(key) }
-  merge_into_tall_tree(edit numbers, height)
+  var numbers = singletons(count)
+  merge_into_tall_tree(edit numbers, count)
   for key in reverse count / 2..count / 2 + count / 4 { numbers.remove(key) }
   expect vacancies(numbers) == 1
 

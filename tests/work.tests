@@ -3,17 +3,12 @@
 import groups { Groups, Handle }
 import random
 import ./meters { steps_of }
+import ./shapes { groups_with_handles, merge_into_tall_tree, singletons }
 
 // With 16 times the keys, logarithmic work for each grows by half, and linear work 16 times.
 fn expect_logarithmic<E>(steps_for: fn(Int) -> Int fails E) fails E {
   (few, many) = (1 << 8, 1 << 12)
   expect steps_for(many) / many <= 2 * steps_for(few) / few
-}
-
-fn singletons(count: Int) -> Groups<Int> {
-  var numbers = Groups<Int>.new()
-  for key in 0..count { numbers.add(key) }
-  numbers
 }
 
 type Shape = large_absorbs_small | small_absorbs_large | equal_halves
@@ -23,13 +18,7 @@ fn merge_all(edit numbers: Groups<Int>, shape: Shape) {
   match shape {
     :large_absorbs_small => for key in 1..count { numbers.merge(key - 1, key) }
     :small_absorbs_large => for key in 1..count { numbers.merge(key, key - 1) }
-    :equal_halves => {
-      var half = 1
-      while half < count {
-        for first in 0..count by 2 * half { numbers.merge(first, first + half) }
-        half *= 2
-      }
-    }
+    :equal_halves => merge_into_tall_tree(edit numbers, count)
   }
 }
 
@@ -42,8 +31,7 @@ fn one_group(count: Int, shape: Shape) -> Groups<Int> {
 test "merging stays cheap, even if every group has a handle" {
   shape = each(Shape.all)
   expect_logarithmic(count => {
-    var numbers = singletons(count)
-    for key in 0..count { _ = numbers.handle_of(key) }
+    var numbers = groups_with_handles(count, group_size: 1)
     steps_of(() => merge_all(edit numbers, shape))
   })
 }
@@ -92,8 +80,7 @@ test "forgetting handles one by one stays cheap" {
 
 test "forgetting the old handles after every merge stays cheap" {
   expect_logarithmic(count => {
-    var numbers = singletons(count)
-    for key in 0..count { _ = numbers.handle_of(key) }
+    var numbers = groups_with_handles(count, group_size: 1)
     steps_of(
       () => for key in 0..count by 2 {
         numbers.merge(key, key + 1)
@@ -105,8 +92,7 @@ test "forgetting the old handles after every merge stays cheap" {
 
 test "ending groups that have handles stays cheap" {
   expect_logarithmic(count => {
-    var numbers = singletons(count)
-    for key in 0..count { _ = numbers.handle_of(key) }
+    var numbers = groups_with_handles(count, group_size: 1)
     steps_of(() => for key in 0..count { numbers.remove(key) })
   })
 }
@@ -114,12 +100,7 @@ test "ending groups that have handles stays cheap" {
 test "clearing takes at most a tenth of the work of removing each key" {
   count = each(1 << 8, 1 << 12)
   group_size = each(1, 2, count)
-  var numbers = singletons(count)
-  for key in 0..count {
-    _ = numbers.handle_of(key)
-    numbers.merge(key - key % group_size, key)
-  }
-
+  var numbers = groups_with_handles(count, group_size)
   var twin = copy numbers
   one_by_one = steps_of(() => for key in 0..count { twin.remove(key) })
   expect steps_of(() => { expect numbers.clear() == count }) <= one_by_one / 10
@@ -137,12 +118,7 @@ test "listing the groups stays cheap for each key" {
 test "saving and loading stay cheap for each key and handle" {
   group_size = each(1, 64, 1 << 12)
   expect_logarithmic(count => {
-    var numbers = singletons(count)
-    for key in 0..count {
-      _ = numbers.handle_of(key)
-      numbers.merge(key - key % group_size, key)
-    }
-
+    numbers = groups_with_handles(count, group_size)
     steps_of(() => {
       expect Groups<Int>.load(numbers.save(), run: 1).key_count() == count
     })
@@ -195,12 +171,7 @@ fn make_random_call(edit numbers: Groups<Int>, edit handles: List<Handle>, edit 
 test "no call pays for the groups that it doesn't name" {
   group_size = each(1, 2, 64)
   expect_logarithmic(count => {
-    var numbers = singletons(count), rng = random.new(1)
-    for key in 0..count {
-      _ = numbers.handle_of(key)
-      numbers.merge(key - key % group_size, key)
-    }
-
+    var numbers = groups_with_handles(count, group_size), rng = random.new(1)
     numbers.add(-1)
     var handles = List.filled(busy_keys, numbers.handle_of(-1))
     steps_of(() => for _ in 0..count { make_random_call(edit numbers, edit handles, edit rng) })
