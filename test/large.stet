@@ -46,6 +46,20 @@ fn outlive_a_long_chain() {
   check(handles.count(handle => numbers.group(handle) is not none) == 1, "one handle is current")
 }
 
+// Each round uses up a serial number for the key's age, and another for its handle.
+fn add_and_remove_five_million_times() {
+  var numbers = Groups<Int>.new(run: 1)
+  for _ in 0..5_000_000 {
+    numbers.add(7)
+    _ = numbers.handle_of(7)
+    numbers.remove(7)
+  }
+
+  numbers.add(7)
+  check("{numbers.handle_of(7)}" == "1:5000000", "each handle takes one serial number")
+  check(numbers.stored_nodes() == 1, "the one node is reused")
+}
+
 fn clear_a_million() {
   var numbers = singletons(1_000_000)
   for key in 0..1_000_000 by 2 { numbers.merge(key, key + 1) }
@@ -114,6 +128,7 @@ fn restart_with_long_keys() {
 fn main() {
   hollow_out_a_tall_tree()
   outlive_a_long_chain()
+  add_and_remove_five_million_times()
   clear_a_million()
   save_what_is_left_of_a_million()
   restart_with_a_million_handles()
