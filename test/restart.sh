@@ -1,23 +1,18 @@
 #!/bin/sh
 # README.md's restart program is the one that restart/ tests, and it runs in a caller's project
 # with nothing but what README.md says to allow it.
-set -e
-package=$PWD
-program=$(mktemp -d)
-trap 'rm -rf "$program"' EXIT
-cd "$program"
-stet new . tool empty
-stet add "$package" local/groups
+. test/caller/setup.sh
 
-sed -n '/^import error$/,/^```$/p' "$package/README.md" | sed '$d' > src/main.stet
+# Only the imports differ, since a caller names the package local/groups.
+readme_block 'fn open_people()' > src/main.stet
 grep -v '^import' src/main.stet > shown
-grep -v '^import' "$package/restart/main.stet" | diff - shown
+grep -v '^import' "$package/restart/main.stet" | diff - shown \
+  || fail "README.md's program isn't the one in restart/"
 
-allowed=$(sed -n '/^  may /p' "$package/README.md")
-sed "s|^limits src/main.stet\$|&\\
-$allowed|" package.stet > limited.stet
-mv limited.stet package.stet
+readme_block 'may edit' > allowed
+sed '/^limits src\/main.stet$/r allowed' package.stet > limited
+mv limited package.stet
+stet build --dev src/main.stet -o restart || fail "it doesn't build with README.md's limits"
 
-stet build --dev src/main.stet -o restart
-handle=$(./restart)
-[ "$(./restart "$handle" | head -n 1)" = ann ]
+handle=$(./restart) || fail "its first run fails"
+expect_same "what the handle leads to after a restart" "$(./restart "$handle" | head -n 1)" ann

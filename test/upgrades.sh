@@ -1,14 +1,8 @@
 #!/bin/sh
 # Takes a key that's declared as README.md shows through its later versions, in a caller's project.
 # Only a new build of the caller shows what Stet refuses, and what it reads an old snapshot as.
-set -e
-package=$PWD
-options=$(sed -n 's/^Account is Bytes *{* *\([^}]*\)}*$/\1/p' README.md | head -n 1)
-program=$(mktemp -d)
-trap 'rm -rf "$program"' EXIT
-cd "$program"
-stet new . tool empty
-stet add "$package" local/groups
+. test/caller/setup.sh
+options=$(sed -n 's/^Account is Bytes *{* *\([^}]*\)}*$/\1/p' "$package/README.md" | head -n 1)
 
 # Declares the type $1 as the account's version $2, whose upgrade adds $3 to the shop. It wraps,
 # since Stet refuses an upgrade that could overflow.
