@@ -140,9 +140,12 @@ Account is KeyKind { kind = "shop account" }
 ```
 The kind's name goes in each snapshot, and has to match when it's loaded, so choose your own and keep it. A key's type can't `skip` a field, or contain itself. `save` reads each such key back, and fails while any comes back changed, as "Ann" would from a type that writes itself in lower case. For a tuple or someone else's type, declare a record or a `distinct` type. `stet doc BYTES SCHEMAS` says how such a type is written, and how it may change later.
 
-**Say `is_saved = true` from the start, and in every later version.** It puts the key's version in each snapshot, along with those of any records inside it, so loading applies each upgrade since the save exactly once. Say it too on any other type of yours that's saved with such keys in it. To give the account a second version, put this in place of the `data` and `Bytes` lines above:
+**Say `is_saved = true` from the start, and in every later version.** It puts the key's version in each snapshot, along with those of any records inside it, so loading applies each upgrade since the save exactly once. Say it too on any other type of yours that's saved with such keys in it. To give the account a second version, replace the lines above with these:
 
 ```stet
+import bytes { Bytes }
+import local/groups { KeyKind }
+
 data Account { region: Text, shop: Int, name: Text }
 Account is Bytes {
   is_saved = true
@@ -151,6 +154,8 @@ Account is Bytes {
     Account { region: "EU", shop: old.shop, name: old.name }
   }
 }
+
+Account is KeyKind { kind = "shop account" }
 
 data AccountV1 { shop: Int, name: Text }
 AccountV1 is Bytes

@@ -1,6 +1,6 @@
 #!/bin/sh
 # README.md's first example prints just what README.md says that it does.
-. test/caller/setup.sh
+. caller/setup.sh
 
 readme_block 'fn main()' > src/main.stet
 promised=$(sed -n 's/^That prints `\([^`]*\)`.*/\1/p' "$package/README.md")

@@ -1,7 +1,7 @@
 #!/bin/sh
 # README.md's restart program is the one that restart/ tests, and it runs in a caller's project
 # with nothing but what README.md says to allow it.
-. test/caller/setup.sh
+. caller/setup.sh
 
 # Only the imports differ, since a caller names the package local/groups.
 readme_block 'fn open_people()' > src/main.stet

@@ -2,7 +2,7 @@
 # there. `stet add` checks generic code in a way that `stet prove` doesn't, so that's a test too.
 set -eu
 package=$PWD
-sources=$package/test/caller
+sources=$package/caller
 project=$(mktemp -d)
 trap 'rm -rf "$project"' EXIT
 cd "$project"
@@ -29,3 +29,10 @@ readme_block() {
 
 stet new . tool empty
 stet add "$package" local/groups || fail "a new project can't add the package"
+
+# Makes the project main.stet, with the files in caller/ named $1 and $2 as its two parts.
+use_parts() {
+  cp "$sources/main.stet" src/main.stet
+  cp "$sources/$1.stet" src/account.stet
+  cp "$sources/$2.stet" src/other_data.stet
+}
