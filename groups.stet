@@ -49,7 +49,7 @@ pub type Groups<K: Key + Copy + Owned> {
   claim @directory.capacity() <= @stored_nodes()
   // No handle is ever issued again.
   claim every pub method {
-    @handles.issued >= old @handles.issued and @run() == (old self).run()
+    @handles.serials_used >= old @handles.serials_used and @run() == (old self).run()
   }
   // A handle whose group has ended, that was forgotten or that another run gave out, never comes to
   // lead to another group.
@@ -526,7 +526,7 @@ fn leave(edit partition: Partition, edit handles: Handles, member: Node, root: N
     if handles.root(handle) is some(home) { partition.has_group(home) }
   }
 
-  claim handles.is_valid() and handles.issued == old handles.issued
+  claim handles.is_valid() and handles.serials_used == old handles.serials_used
   claim partition.is_without(old partition, member)
   claim partition.forest.keeps_shortcuts_of(old partition.forest)
   claim every node: Node {
@@ -549,7 +549,7 @@ fn leave(edit partition: Partition, edit handles: Handles, member: Node, root: N
 // Takes a key out of its group, and returns the new node where it's alone. It keeps its age.
 fn Groups.isolate(edit self, key: K, member: Node, root: Node) -> Node {
   proved require @directory.nodes.get(key) == member and @partition.home(member) == root
-  claim @has_keys_of(old self) and @handles.issued == old @handles.issued
+  claim @has_keys_of(old self) and @handles.serials_used == old @handles.serials_used
   claim if (old self).is_compact() { @is_compact() }
   claim @revives_no_handle_of(old self)
   claim @root(key) == result and @handles.current(result) is none
@@ -570,7 +570,9 @@ fn Groups.isolate(edit self, key: K, member: Node, root: Node) -> Node {
 }
 
 fn Groups.compact_if_sparse(edit self) {
-  claim @answers_like(old self) and @is_compact() and @handles.issued == old @handles.issued
+  claim @answers_like(old self)
+    and @is_compact()
+    and @handles.serials_used == old @handles.serials_used
   claim @revives_no_handle_of(old self)
 
   if @stored_nodes() <= max_nodes_per_key * @key_count() + spare_nodes { return }

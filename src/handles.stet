@@ -7,13 +7,15 @@ import ./limits { next_serial }
 // Tells apart the collections that a caller has made or loaded.
 pub type Run = Int
 
-// How many handles a run has numbered.
+// How many serial numbers a run has used.
 pub type Count = Int where it >= 0
 
-// The count overflows before the largest Int is issued.
+// A run gives each lineage that it starts the next of these. The count overflows before the largest
+// Int is used.
 type Serial = Count where it < Int.max_value()
 
-// No number is issued twice in a run, so a dead handle can't come to lead to another group.
+// A new handle has the number of the lineage that it starts. No number is used twice in a run, so a
+// dead handle can't come to lead to another group.
 pub type Handle { internal readonly run: Run, number: Serial }
 
 pub Handle is Equal
@@ -46,30 +48,28 @@ pub spec fn Handle.is_before(self, run: Run) -> Bool { @run < run }
 // absorbed.
 type Lineage { root: Node, current: Handle, handles: Set<Handle> }
 
-// The serial number that a lineage began with. One that begins with a restored handle takes a
-// number too, since that handle's own is only unique within its run.
-type LineageId = Int
-
 pub type Handles {
   pub readonly run: Run,
-  lineages: Map<LineageId, Lineage> = Map(),
-  by_handle: Map<Handle, LineageId> = Map(),
-  by_root: Map<Node, LineageId> = Map(),
+  // Each is known by its serial number, here and in the next two tables.
+  lineages: Map<Serial, Lineage> = Map(),
+  by_handle: Map<Handle, Serial> = Map(),
+  by_root: Map<Node, Serial> = Map(),
   // The handles that aren't current, so that forgetting them needn't visit the rest.
   old_handles: Set<Handle> = Set(),
-  pub readonly issued: Count = 0,
+  pub readonly serials_used: Count = 0,
   // How many handles have been dropped since the tables were last shrunk.
   dropped: Int = 0,
 }
 
-// Whether a handle is from an earlier run, or from earlier in this one.
-pub spec fn Handles.has_issued(self, handle: Handle) -> Bool {
-  handle.run < @run or (handle.run == @run and handle.number < @issued)
+// Whether the numbering has gone past a handle, which may never have been given out. It's past all
+// of an earlier run's.
+pub spec fn Handles.has_passed(self, handle: Handle) -> Bool {
+  handle.run < @run or (handle.run == @run and handle.number < @serials_used)
 }
 
-// Whether a handle is one of those that this run has yet to give out.
+// Whether a handle is one of this run's that the numbering has yet to reach.
 pub spec fn Handles.may_issue(self, handle: Handle) -> Bool {
-  handle.run == @run and handle.number >= @issued
+  handle.run == @run and handle.number >= @serials_used
 }
 
 pub spec fn Handles.is_old(self, handle: Handle) -> Bool {
@@ -82,20 +82,22 @@ pub spec fn Handles.is_valid(self) -> Bool { @is_indexed() and 0 <= @dropped <= 
 // The indexes agree with the lineages.
 spec fn Handles.is_indexed(self) -> Bool {
   @has_sound_lineages()
-    and (every id, lineage in @lineages { @by_root.get(lineage.root) == id })
-    and every root, id in @by_root { @lineages.get(id)?.root == root }
+    and (every serial, lineage in @lineages { @by_root.get(lineage.root) == serial })
+    and every root, serial in @by_root { @lineages.get(serial)?.root == root }
 }
 
 spec fn Handles.has_sound_lineages(self) -> Bool {
-  (every id, lineage in @lineages { id < @issued and @by_handle.get(lineage.current) == id })
-    and (every handle, id in @by_handle { @has_issued(handle) and @lineages.has(id) })
+  (every serial, lineage in @lineages {
+    serial < @serials_used and @by_handle.get(lineage.current) == serial
+  })
+    and (every handle, serial in @by_handle { @has_passed(handle) and @lineages.has(serial) })
     and (every handle: Handle {
       @old_handles.has(handle)
-        == (@by_handle.get(handle) is some(id) and @lineages.get(id)?.current != handle)
+        == (@by_handle.get(handle) is some(serial) and @lineages.get(serial)?.current != handle)
     })
-    and every id, lineage in @lineages {
+    and every serial, lineage in @lineages {
       every handle: Handle {
-        lineage.handles.has(handle) == (@by_handle.get(handle) == id)
+        lineage.handles.has(handle) == (@by_handle.get(handle) == serial)
       }
     }
 }
@@ -103,7 +105,7 @@ spec fn Handles.has_sound_lineages(self) -> Bool {
 pub fn Handles.new(run: Run) -> Handles {
   claim result.is_valid() and every handle: Handle { result.root(handle) is none }
   claim result.run == run
-    and result.issued == 0
+    and result.serials_used == 0
     and every root: Node { result.current(root) is none }
 
   Handles { run }
@@ -129,12 +131,12 @@ pub spec fn Handles.counts_old(self, count: Int) -> Bool {
 
 pub fn Handles.current_or_issue(edit self, root: Node) -> Handle {
   proved require @is_valid()
-  claim @is_valid() and @issued >= old @issued
+  claim @is_valid() and @serials_used >= old @serials_used
   claim @root(result) == root and @current(root) == result
   claim if (old self).current(root) is some(current) {
     result == current
   } else {
-    (old self).may_issue(result) and @has_issued(result)
+    (old self).may_issue(result) and @has_passed(result)
   }
 
   claim every other: Handle { other == result or @root(other) == (old self).root(other) }
@@ -143,9 +145,9 @@ pub fn Handles.current_or_issue(edit self, root: Node) -> Handle {
   }
 
   if @current(root) is some(current) { return current }
-  id = @next_id()
-  handle = Handle { run: @run, number: id }
-  @start_lineage(id, handle, root)
+  serial = @take_serial()
+  handle = Handle { run: @run, number: serial }
+  @start_lineage(serial, handle, root)
   handle
 }
 
@@ -161,10 +163,12 @@ pub fn Handles.all(self) -> List<Handle> {
   @lineages.map((_, lineage) => lineage.current) + @old_handles.keys()
 }
 
-// Has an earlier run's handle lead to a group. The first that a group gets is its current one.
+// Has an earlier run's handle lead to a group. The first that a group gets is its current one, and
+// starts a lineage. That takes a serial number of this run's, since the handle's own is only unique
+// within its run. So a loaded collection's new handles don't start at 0, and callers can see that.
 pub fn Handles.restore(edit self, handle: Handle, root: Node) {
   proved require @is_valid() and handle.run < @run and @root(handle) is none
-  claim @is_valid() and @issued <= old @issued + 1
+  claim @is_valid() and @serials_used <= old @serials_used + 1
   claim every other: Handle {
     @root(other) == if other == handle { some(root) } else { (old self).root(other) }
   }
@@ -174,12 +178,12 @@ pub fn Handles.restore(edit self, handle: Handle, root: Node) {
     other == root or @current(other) == (old self).current(other)
   }
 
-  if @by_root.get(root) is some(id) {
-    @lineages[id].handles.add(handle)
-    @by_handle[handle] = id
+  if @by_root.get(root) is some(serial) {
+    @lineages[serial].handles.add(handle)
+    @by_handle[handle] = serial
     @old_handles.add(handle)
   } else {
-    @start_lineage(@next_id(), handle, root)
+    @start_lineage(@take_serial(), handle, root)
   }
 }
 
@@ -187,7 +191,7 @@ pub fn Handles.restore(edit self, handle: Handle, root: Node) {
 // none, it inherits the absorbed group's.
 pub fn Handles.merge(edit self, keeper: Node, absorbed: Node, root: Node) {
   proved require @is_valid() and keeper != absorbed and (root == keeper or root == absorbed)
-  claim @is_valid() and @issued == old @issued
+  claim @is_valid() and @serials_used == old @serials_used
   claim every handle: Handle {
     @root(handle) == merged((old self).root(handle), keeper, absorbed, root)
   }
@@ -197,20 +201,20 @@ pub fn Handles.merge(edit self, keeper: Node, absorbed: Node, root: Node) {
     other == keeper or other == absorbed or @current(other) == (old self).current(other)
   }
 
-  id = match (@by_root.swap_remove(keeper), @by_root.swap_remove(absorbed)) {
+  serial = match (@by_root.swap_remove(keeper), @by_root.swap_remove(absorbed)) {
     (some(first), some(second)) => @join_lineages(first, second)
     (some(only), none) | (none, some(only)) => only
     (none, none) => return
   }
 
-  @lineages[id].root = root
-  @by_root[root] = id
+  @lineages[serial].root = root
+  @by_root[root] = serial
 }
 
 // Records that a group has lost its last member.
 pub fn Handles.end_group(edit self, root: Node) {
   proved require @is_valid()
-  claim @is_valid() and @issued == old @issued
+  claim @is_valid() and @serials_used == old @serials_used
   claim every handle: Handle {
     @root(handle) == if (old self).root(handle) == root { none } else { (old self).root(handle) }
   }
@@ -219,8 +223,8 @@ pub fn Handles.end_group(edit self, root: Node) {
     other == root or @current(other) == (old self).current(other)
   }
 
-  id = @by_root.swap_remove(root) else return
-  ended = @take_lineage(id)
+  serial = @by_root.swap_remove(root) else return
+  ended = @take_lineage(serial)
   for handle in ended.handles {
     invariant every other: Handle {
       @by_handle.get(other)
@@ -245,10 +249,10 @@ pub fn Handles.end_group(edit self, root: Node) {
 // Drops every handle, and frees the tables. The numbering carries on, or a handle that a caller has
 // kept would come to lead to an unrelated group.
 pub fn Handles.end_all_groups(edit self) {
-  claim @is_valid() and @issued == old @issued and @run == old @run
+  claim @is_valid() and @serials_used == old @serials_used and @run == old @run
   claim @old_count() == 0 and every handle: Handle { @root(handle) is none }
 
-  self = Handles { run: @run, issued: @issued }
+  self = Handles { run: @run, serials_used: @serials_used }
 }
 
 // Records that every group has a new root, which is listed at its old one.
@@ -258,7 +262,7 @@ pub fn Handles.renumber(edit self, new_roots: [Node?]) {
     if @root(handle) is some(root) { root < new_roots.size and new_roots[root] is not none }
   }
 
-  claim @is_valid() and @issued == old @issued
+  claim @is_valid() and @serials_used == old @serials_used
   claim every handle: Handle {
     if (old self).root(handle) is some(root) {
       root < new_roots.size
@@ -289,8 +293,8 @@ pub fn Handles.renumber(edit self, new_roots: [Node?]) {
         and @by_root.get(@lineages.value_at(i).root) == @lineages.key_at(i)
     }
 
-    invariant every node, id in @by_root {
-      @lineages.position(id) is some(i) and i < at and @lineages.value_at(i).root == node
+    invariant every node, serial in @by_root {
+      @lineages.position(serial) is some(i) and i < at and @lineages.value_at(i).root == node
     }
 
     prove (old self).root(@lineages.value_at(at).current) == @lineages.value_at(at).root
@@ -303,7 +307,7 @@ pub fn Handles.renumber(edit self, new_roots: [Node?]) {
 // Drops a handle unless it's current, and returns whether it did.
 pub fn Handles.forget(edit self, handle: Handle) -> Bool {
   proved require @is_valid()
-  claim @is_valid() and @issued == old @issued
+  claim @is_valid() and @serials_used == old @serials_used
   claim result == (old self).is_old(handle)
   claim every other: Handle {
     @root(other) == if result and other == handle { none } else { (old self).root(other) }
@@ -312,8 +316,8 @@ pub fn Handles.forget(edit self, handle: Handle) -> Bool {
   claim every root: Node { @current(root) == (old self).current(root) }
 
   if not @old_handles.swap_remove(handle) { return false }
-  id = @by_handle.swap_remove(handle) else panic("an old handle has a lineage")
-  @lineages[id].handles.swap_remove(handle)
+  serial = @by_handle.swap_remove(handle) else panic("an old handle has a lineage")
+  @lineages[serial].handles.swap_remove(handle)
   @note_dropped(1)
   true
 }
@@ -321,7 +325,7 @@ pub fn Handles.forget(edit self, handle: Handle) -> Bool {
 // Drops every handle that isn't current.
 pub fn Handles.forget_old(edit self) {
   proved require @is_valid()
-  claim @is_valid() and @issued == old @issued
+  claim @is_valid() and @serials_used == old @serials_used
   claim every handle: Handle {
     @root(handle) == if (old self).is_old(handle) { none } else { (old self).root(handle) }
   }
@@ -344,39 +348,43 @@ pub fn Handles.forget_old(edit self) {
   }
 }
 
-fn Handles.next_id(edit self) -> Serial {
-  id = @issued
-  @issued = next_serial(id)
-  id
+fn Handles.take_serial(edit self) -> Serial {
+  serial = @serials_used
+  @serials_used = next_serial(serial)
+  serial
 }
 
-fn Handles.start_lineage(edit self, id: LineageId, handle: Handle, root: Node) {
-  @lineages[id] = Lineage { root, current: handle, handles: Set.of([handle]) }
-  @by_handle[handle] = id
-  @by_root[root] = id
+fn Handles.start_lineage(edit self, serial: Serial, handle: Handle, root: Node) {
+  @lineages[serial] = Lineage { root, current: handle, handles: Set.of([handle]) }
+  @by_handle[handle] = serial
+  @by_root[root] = serial
 }
 
 // The smaller lineage moves into the larger, which costs amortized logarithmic time for each
 // handle. In return there are no chains of old handles, so any one of them can be dropped by
 // itself.
-fn Handles.join_lineages(edit self, keeper: LineageId, absorbed: LineageId) -> LineageId {
+fn Handles.join_lineages(edit self, keeper: Serial, absorbed: Serial) -> Serial {
   proved require @has_sound_lineages()
     and keeper != absorbed
     and @lineages.has(keeper)
     and @lineages.has(absorbed)
-  claim @has_sound_lineages() and @issued == old @issued and identical(@by_root, old @by_root)
+  claim @has_sound_lineages()
+    and @serials_used == old @serials_used
+    and identical(@by_root, old @by_root)
   claim @dropped == old @dropped and @by_handle.size == old @by_handle.size
   claim result == keeper or result == absorbed
   claim @lineages.has(keeper) == (result == keeper)
     and @lineages.has(absorbed) == (result == absorbed)
   claim @lineages.get(result)?.current == (old @lineages).get(keeper)?.current
-  claim every id: LineageId {
-    id == keeper or id == absorbed or identical(@lineages.get(id), (old @lineages).get(id))
+  claim every other: Serial {
+    other == keeper
+      or other == absorbed
+      or identical(@lineages.get(other), (old @lineages).get(other))
   }
 
   claim every handle: Handle {
     @by_handle.get(handle)
-      == if (old @by_handle).get(handle) is some(id) and (id == keeper or id == absorbed) {
+      == if (old @by_handle).get(handle) is some(was) and (was == keeper or was == absorbed) {
         some(result)
       } else {
         (old @by_handle).get(handle)
@@ -406,15 +414,15 @@ fn Handles.join_lineages(edit self, keeper: LineageId, absorbed: LineageId) -> L
   larger
 }
 
-fn Handles.take_lineage(edit self, id: LineageId) -> Lineage {
-  @lineages.swap_remove(id) else panic("a root's lineage is stored")
+fn Handles.take_lineage(edit self, serial: Serial) -> Lineage {
+  @lineages.swap_remove(serial) else panic("a root's lineage is stored")
 }
 
 // A table keeps the room of what's removed from it. Shrinking them all takes time for each handle
 // that's left, so it waits until more than that many have been dropped.
 fn Handles.note_dropped(edit self, count: Size) {
   proved require @is_indexed() and @dropped >= 0
-  claim @is_valid() and @issued == old @issued
+  claim @is_valid() and @serials_used == old @serials_used
   claim every handle: Handle { @root(handle) == (old self).root(handle) }
   claim every root: Node { @current(root) == (old self).current(root) }
 
@@ -427,9 +435,12 @@ fn Handles.note_dropped(edit self, count: Size) {
   @lineages.shrink_to_fit()
   for at in 0..@lineages.size {
     invariant @is_valid()
-    invariant every id: LineageId { @lineages.get(id)?.root == (old @lineages).get(id)?.root }
-    invariant every id: LineageId {
-      @lineages.get(id)?.current == (old @lineages).get(id)?.current
+    invariant every serial: Serial {
+      @lineages.get(serial)?.root == (old @lineages).get(serial)?.root
+    }
+
+    invariant every serial: Serial {
+      @lineages.get(serial)?.current == (old @lineages).get(serial)?.current
     }
 
     @lineages.value_at(at).handles.shrink_to_fit()

@@ -56,7 +56,7 @@ fn restored<K: Key + Copy + Owned>(take saved: Snapshot<K>, run: Int) -> Groups<
   (partition, roots) = Partition.of(saved.keys.values())
   var handles = Handles.new(run)
   for at in 0..saved.handles.size {
-    invariant handles.is_valid() and handles.run == run and handles.issued <= at
+    invariant handles.is_valid() and handles.run == run and handles.serials_used <= at
     invariant every handle: Handle {
       handles.root(handle)
         == if saved.handles.position(handle) is some(i) and i < at {

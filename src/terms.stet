@@ -209,7 +209,7 @@ pub spec fn Groups.has_just_issued(self, before: Groups<K>, handle: Handle) -> B
     and every other: Handle { other == handle or @leads_like(before, other) }
 }
 
-// Each handle that led nowhere still does, if it had been given out or is another run's.
+// Each handle that led nowhere still does, unless it was this run's and still to be given out.
 pub spec fn Groups.revives_no_handle_of(self, before: Groups<K>) -> Bool {
   every handle: Handle {
     if not before.handles.may_issue(handle) and before.leads_nowhere(handle) {
@@ -226,7 +226,7 @@ pub spec fn Groups.has_tidied(self, before: Groups<K>, key: K) -> Bool {
 }
 
 spec fn Groups.has_storage_of(self, before: Groups<K>) -> Bool {
-  @stored_nodes() == before.stored_nodes() and @handles.issued == before.handles.issued
+  @stored_nodes() == before.stored_nodes() and @handles.serials_used == before.handles.serials_used
 }
 
 // Whether two roots name one group, once those at `keeper` and `absorbed` are joined.
