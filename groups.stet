@@ -13,7 +13,7 @@ import ./src/partition { Partition }
 import ./src/rosters { Birth }
 import ./src/snapshot { Snapshot }
 
-part src/proofs/saving, src/saving, src/terms
+part src/proofs/groups, src/proofs/saving, src/saving, src/terms
 
 // Storage is compacted when it has room for more nodes than this for each key. At most two for each
 // key are in use, so a compaction frees at least half, and the removals before it pay for it.
@@ -474,6 +474,24 @@ pub fn Group.vacant_nodes(self) -> Size {
   claim result == @groups.partition.forest.vacant_in(@root) and result <= @size()
 
   @groups.partition.forest.vacant_count(@root)
+}
+
+// Every live key belongs to exactly one group, and any other key to none.
+pub proof fn groups_never_overlap<K: Key + Copy + Owned>(groups: Groups<K>, a: K, b: K, c: K) {
+  claim groups.together(a, a) == groups.has(a)
+  claim groups.together(a, b) == groups.together(b, a)
+  claim if groups.together(a, b) and groups.together(b, c) { groups.together(a, c) }
+}
+
+// Collections with different run numbers never give out the same new handle.
+pub proof fn runs_share_no_new_handle<K: Key + Copy + Owned>(
+  a: Groups<K>,
+  b: Groups<K>,
+  handle: Handle,
+) {
+  require a.run() != b.run()
+
+  claim not (a.handles.may_issue(handle) and b.handles.may_issue(handle))
 }
 
 fn Groups.node(self, key: K) -> Node fails UnknownKey {

@@ -1,7 +1,8 @@
-// The terms that the public claims are written in. None of this is compiled.
+// The terms that the public claims are written in, apart from those about saving, which are in
+// proofs/saving.stet. None of this is compiled.
 part of groups
 
-// The root of a key's group, or none if the key isn't there.
+// The root of a key's group, or none if the key isn't there. The other terms are built on it.
 spec fn Groups.root(self, key: K) -> Node? { @partition.home(try @directory.nodes.get(key)) }
 
 pub spec fn Groups.together(self, a: K, b: K) -> Bool {
@@ -43,85 +44,6 @@ pub spec fn Groups.holds_nothing(self) -> Bool {
 
 pub spec fn Group.includes(self, key: K) -> Bool { @groups.root(key) == @root }
 
-// Every live key belongs to exactly one group, and any other key to none.
-pub proof fn groups_never_overlap<K: Key + Copy + Owned>(groups: Groups<K>, a: K, b: K, c: K) {
-  claim groups.together(a, a) == groups.has(a)
-  claim groups.together(a, b) == groups.together(b, a)
-  claim if groups.together(a, b) and groups.together(b, c) { groups.together(a, c) }
-}
-
-// Collections with different run numbers never give out the same new handle.
-pub proof fn runs_share_no_new_handle<K: Key + Copy + Owned>(
-  a: Groups<K>,
-  b: Groups<K>,
-  handle: Handle,
-) {
-  require a.run() != b.run()
-
-  claim not (a.handles.may_issue(handle) and b.handles.may_issue(handle))
-}
-
-// The snapshot has this collection's keys, ages, groups and handles.
-spec fn Groups.is_described_by(self, saved: Snapshot<K>) -> Bool {
-  @key_count() == saved.keys.size
-    and (every key: K { @has(key) == saved.keys.has(key) })
-    and (every a: K {
-      every b: K {
-        @together(a, b) == (saved.keys.has(a) and saved.keys.get(a) == saved.keys.get(b))
-      }
-    })
-    and (every a: K {
-      every b: K {
-        if saved.keys.position(a) is some(i) and saved.keys.position(b) is some(j) and i < j {
-          @born(a) <= @born(b)
-        }
-      }
-    })
-    and (every handle: Handle { @leads_nowhere(handle) == not saved.handles.has(handle) })
-    and (every handle: Handle {
-      every key: K {
-        @leads_to(handle, key)
-          == (saved.handles.has(handle) and saved.handles.get(handle) == saved.keys.get(key))
-      }
-    })
-    and every handle: Handle {
-      every key: K {
-        if @leads_to(handle, key) {
-          @handle(key) is some(current)
-            and saved.handles.position(current) is some(i)
-            and saved.handles.position(handle) is some(j)
-            and i <= j
-        }
-      }
-    }
-}
-
-pub spec fn Groups.is_saved_in<K: Key + Copy + Owned + KeyKind + Bytes<Anywhere>>(
-  self,
-  sealed: [u8],
-) -> Bool {
-  any saved: Snapshot<K> {
-    saved.is_spelled_by(sealed)
-      and saved.is_sound()
-      and saved.kind == K.kind
-      and saved.run == @run()
-      and @is_described_by(saved)
-  }
-}
-
-// It has this run number, a node for each key and no others, and no two keys of one age. None of
-// its handles is from this run.
-pub spec fn Groups.is_freshly_loaded(self, run: Int) -> Bool {
-  @run() == run
-    and @stored_nodes() == @key_count()
-    and (every a: K {
-      every b: K {
-        if @has(a) and @has(b) and a != b { @born(a) != @born(b) }
-      }
-    })
-    and every handle: Handle { @leads_nowhere(handle) or handle.is_before(run) }
-}
-
 // The next terms compare a collection with what it was before a call.
 
 pub spec fn Groups.has_keys_of(self, before: Groups<K>) -> Bool {
@@ -145,25 +67,6 @@ pub spec fn Groups.answers_like(self, before: Groups<K>) -> Bool {
   @has_groups_of(before)
     and (every key: K { @handle(key) == before.handle(key) })
     and every handle: Handle { @leads_like(before, handle) }
-}
-
-// The same, except that ages are only compared with each other.
-pub spec fn Groups.is_reload_of(self, before: Groups<K>) -> Bool {
-  @key_count() == before.key_count()
-    and (every key: K {
-      @has(key) == before.has(key) and @handle(key) == before.handle(key)
-    })
-    and (every a: K {
-      every b: K { @together(a, b) == before.together(a, b) }
-    })
-    and (every a: K {
-      every b: K {
-        if @has(a) and @has(b) and before.born(a) < before.born(b) { @born(a) < @born(b) }
-      }
-    })
-    and every handle: Handle {
-      @leads_like(before, handle) and @leads_nowhere(handle) == before.leads_nowhere(handle)
-    }
 }
 
 // The same as `answers_like`, for all the keys but one.
@@ -223,28 +126,4 @@ pub spec fn Groups.has_tidied(self, before: Groups<K>, key: K) -> Bool {
   @directory.nodes.get(key) is some(node)
     and before.root(key) is some(root)
     and @partition.forest.hangs_from(node, root)
-}
-
-spec fn Groups.has_storage_of(self, before: Groups<K>) -> Bool {
-  @stored_nodes() == before.stored_nodes() and @handles.serials_used == before.handles.serials_used
-}
-
-// Whether two roots name one group, once those at `keeper` and `absorbed` are joined.
-spec fn is_joined(a: Node?, b: Node?, keeper: Node, absorbed: Node) -> Bool {
-  a is not none and merged(a, keeper, absorbed, keeper) == merged(b, keeper, absorbed, keeper)
-}
-
-proof fn lone_member_is_alone<K: Key + Copy + Owned>(
-  groups: Groups<K>,
-  key: K,
-  member: Node,
-  root: Node,
-) {
-  require groups.directory.nodes.get(key) == member, groups.partition.home(member) == root
-
-  claim groups.is_alone(key) == (groups.partition.forest.members_in(root) == 1)
-
-  if groups.partition.forest.companion(member, root) is some(other) {
-    prove groups.together(key, groups.directory.key(other))
-  }
 }

@@ -1,5 +1,88 @@
-// Why a loaded collection answers as the saved one did: one snapshot describes them both.
+// The terms of the claims about saving, and why a loaded collection answers as the saved one did:
+// one snapshot describes them both. The public claims use the first three terms.
 part of groups
+
+// The bytes are a snapshot of this collection.
+pub spec fn Groups.is_saved_in<K: Key + Copy + Owned + KeyKind + Bytes<Anywhere>>(
+  self,
+  sealed: [u8],
+) -> Bool {
+  any saved: Snapshot<K> {
+    saved.is_spelled_by(sealed)
+      and saved.is_sound()
+      and saved.kind == K.kind
+      and saved.run == @run()
+      and @is_described_by(saved)
+  }
+}
+
+// It has this run number, a node for each key and no others, and no two keys of one age. None of
+// its handles is from this run.
+pub spec fn Groups.is_freshly_loaded(self, run: Int) -> Bool {
+  @run() == run
+    and @stored_nodes() == @key_count()
+    and (every a: K {
+      every b: K {
+        if @has(a) and @has(b) and a != b { @born(a) != @born(b) }
+      }
+    })
+    and every handle: Handle { @leads_nowhere(handle) or handle.is_before(run) }
+}
+
+// It has the keys, groups and handles of the collection that was saved, and an older key is still
+// older. Loading numbers the ages afresh, so only their order is kept.
+pub spec fn Groups.is_reload_of(self, before: Groups<K>) -> Bool {
+  @key_count() == before.key_count()
+    and (every key: K {
+      @has(key) == before.has(key) and @handle(key) == before.handle(key)
+    })
+    and (every a: K {
+      every b: K { @together(a, b) == before.together(a, b) }
+    })
+    and (every a: K {
+      every b: K {
+        if @has(a) and @has(b) and before.born(a) < before.born(b) { @born(a) < @born(b) }
+      }
+    })
+    and every handle: Handle {
+      @leads_like(before, handle) and @leads_nowhere(handle) == before.leads_nowhere(handle)
+    }
+}
+
+// The snapshot has this collection's keys, ages, groups and handles.
+spec fn Groups.is_described_by(self, saved: Snapshot<K>) -> Bool {
+  @key_count() == saved.keys.size
+    and (every key: K { @has(key) == saved.keys.has(key) })
+    and (every a: K {
+      every b: K {
+        @together(a, b) == (saved.keys.has(a) and saved.keys.get(a) == saved.keys.get(b))
+      }
+    })
+    and (every a: K {
+      every b: K {
+        if saved.keys.position(a) is some(i) and saved.keys.position(b) is some(j) and i < j {
+          @born(a) <= @born(b)
+        }
+      }
+    })
+    and (every handle: Handle { @leads_nowhere(handle) == not saved.handles.has(handle) })
+    and (every handle: Handle {
+      every key: K {
+        @leads_to(handle, key)
+          == (saved.handles.has(handle) and saved.handles.get(handle) == saved.keys.get(key))
+      }
+    })
+    and every handle: Handle {
+      every key: K {
+        if @leads_to(handle, key) {
+          @handle(key) is some(current)
+            and saved.handles.position(current) is some(i)
+            and saved.handles.position(handle) is some(j)
+            and i <= j
+        }
+      }
+    }
+}
 
 spec fn Groups.has_roots(self, roots: Set<Node>) -> Bool {
   every root: Node { roots.has(root) == @partition.has_group(root) }
