@@ -11,6 +11,7 @@ import ./src/key_map { Entry, Label }
 import ./src/limits { new_node, next_rank, next_serial }
 import ./src/partition { Partition }
 import ./src/rosters { Birth }
+import ./src/savable
 import ./src/snapshot { Snapshot }
 
 part src/proofs/groups, src/proofs/saving, src/saving, src/terms
@@ -74,7 +75,7 @@ pub type Handle = handles.Handle
 //
 // The name goes in each snapshot, and has to match when it's loaded. Without `is_saved`, the key's
 // version doesn't, so its upgrades may be skipped or repeated. README.md says when it can be added.
-pub trait KeyKind = snapshot.KeyKind
+pub trait KeyKind = savable.KeyKind
 
 // Why a collection can't be saved: `:largest_run` or `:lossy_key`.
 pub type SaveError = snapshot.SaveError
@@ -143,7 +144,7 @@ pub fn Groups.save<K: Key + Copy + Owned + KeyKind + Bytes<Anywhere>>(self) -> L
   claim if succeeds { @is_saved_in(result) and envelope.is_intact(result) }
 
   if @handles.run == Int.max_value() { fail :largest_run }
-  if not @directory.nodes.all((key, _) => key_map.reads_back(key)) { fail :lossy_key }
+  if not @directory.nodes.all((key, _) => savable.reads_back(key)) { fail :lossy_key }
   @encode()
 }
 

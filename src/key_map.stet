@@ -51,25 +51,6 @@ fn room_for<K: Key + Copy + Owned + Bytes<Anywhere>>(entries: [Entry<K>]) -> Int
   room
 }
 
-pub fn reads_back<K: Key + Copy + Owned + Bytes<Anywhere>>(key: K) -> Bool {
-  claim if bytes.is_lossless<K>() { result }
-
-  is_text_or_whole_number<K> or bytes.try_decode<K>(bytes.encode(key)) == key
-}
-
-// This goes by how the type is written, and not by its kind, since a refined Text has Text's kind
-// even if it writes itself in lower case.
-const is_text_or_whole_number<K: Bytes<Anywhere>>: Bool = {
-  layout = bytes.layout<K, Anywhere>
-  var written = layout.root
-  while written is :named(at) and layout.types[at].laid is :wrapper(inner, _, _) { written = inner }
-  match written {
-    :text | :int | :uint | :within(_, _) => true
-    :named(at) => layout.types[at].full_name == "i128"
-    else => false
-  }
-}
-
 // Returns none unless the bytes are just a Map, with no key that appears twice.
 pub fn read<K: Key + Copy + Owned + Bytes<Anywhere>>(written: [u8]) -> Map<K, Label>? {
   claim terminates

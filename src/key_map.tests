@@ -71,12 +71,3 @@ test "bytes with any one changed or cut off are read as std reads them" {
       == bytes.try_decode<Map<Text, Label>>(changed)?.entry_list()
   }
 }
-
-type Percent = Int where 0 <= it <= 100
-
-test "text and whole numbers aren't read back to check them" {
-  expect is_text_or_whole_number<Text> and is_text_or_whole_number<Percent>
-  expect is_text_or_whole_number<Int> and is_text_or_whole_number<i128>
-  expect is_text_or_whole_number<i8> and is_text_or_whole_number<u64>
-  expect not is_text_or_whole_number<Shop> and not is_text_or_whole_number<Pair>
-}

@@ -4,6 +4,7 @@ import bytes { Anywhere, Bytes }
 import ./envelope
 import ./handles { Handle, Run }
 import ./key_map { Entry, Label }
+import ./savable { KeyKind }
 
 // Callers have stored snapshots of this version. A change to the format needs another, and has to
 // go on reading this one.
@@ -12,20 +13,6 @@ const format_version: u32 = 1
 // The most bytes that a handle's text and label take, and that the contents' other parts do.
 const max_handle_size = 47
 const max_framing_size = 64
-
-// Names a kind of key, so that a snapshot of one kind is never loaded as another.
-pub trait KeyKind { const kind: Str }
-
-Text is KeyKind { kind = "Text" }
-Int is KeyKind { kind = "Int" }
-i8 is KeyKind { kind = "i8" }
-i16 is KeyKind { kind = "i16" }
-i32 is KeyKind { kind = "i32" }
-i128 is KeyKind { kind = "i128" }
-u8 is KeyKind { kind = "u8" }
-u16 is KeyKind { kind = "u16" }
-u32 is KeyKind { kind = "u32" }
-u64 is KeyKind { kind = "u64" }
 
 // The reader of a Map keeps its order, and refuses a key that appears twice.
 pub data Snapshot<K: Key + Copy + Owned> {
