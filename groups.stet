@@ -7,7 +7,7 @@ import ./src/directory { Directory }
 import ./src/envelope
 import ./src/forest { Node, merged }
 import ./src/handles { Handles }
-import ./src/key_map { Entry, Label }
+import ./src/key_map { LabeledKey, Label }
 import ./src/limits { new_node, next_rank, next_serial }
 import ./src/partition { Partition }
 import ./src/rosters { Birth }

@@ -7,16 +7,22 @@ import format
 // Stands for one group, within one snapshot.
 pub type Label = u32
 
-pub data Entry<K: Owned> { key: read K, label: Label }
+// A key that's borrowed from its collection, and the label of its group.
+pub data LabeledKey<K: Owned> { key: read K, label: Label }
 
-const max_label_size = 5
+// std writes a number, a length or a count as one byte, and then up to all of the number's own.
+pub const max_label_size = 1 + 4
+pub const max_number_size = 1 + 8
+
+// A key takes at least a byte, and so does its label.
+const min_entry_size = 1 + 1
 
 // A header counts both keys and labels. A small count is added to the first of these. Any other
 // follows in as few bytes as it needs, lowest first, and their number is added to the second.
 const small_count_mark = 0x60
 const large_count_mark = 0x77
 
-pub fn write<K: Key + Copy + Owned + Bytes<Anywhere>>(entries: [Entry<K>]) -> List<u8> {
+pub fn write<K: Key + Copy + Owned + Bytes<Anywhere>>(entries: [LabeledKey<K>]) -> List<u8> {
   claim every keys: Map<K, Label> {
     if lists(entries, keys) { spells(result, keys) }
   }
@@ -40,7 +46,7 @@ pub fn write<K: Key + Copy + Owned + Bytes<Anywhere>>(entries: [Entry<K>]) -> Li
 
 // Returns a size that the entries fit in. A list that grew as they were written could take three
 // times that. A sum that's too large for an Int runs out of memory, as any near it does.
-fn room_for<K: Key + Copy + Owned + Bytes<Anywhere>>(entries: [Entry<K>]) -> Int {
+fn room_for<K: Key + Copy + Owned + Bytes<Anywhere>>(entries: [LabeledKey<K>]) -> Int {
   var room = 0, written = List<u8>()
   for entry in entries {
     written.clear()
@@ -69,7 +75,7 @@ pub fn read<K: Key + Copy + Owned + Bytes<Anywhere>>(written: [u8]) -> Map<K, La
   if written[..at] != header(count) { return none }
 
   var keys = Map<K, Label>()
-  if count <= written.size / 2 { keys.reserve(count) }  // Any larger one is forged.
+  if count <= written.size / min_entry_size { keys.reserve(count) }  // Any larger one is forged.
   for i in 0..count {
     invariant every saved: Map<K, Label> {
       if spells(written, saved) {
@@ -117,14 +123,14 @@ fn header_size(first: u8) -> Size { 1 + max(0, Int(first) - large_count_mark) }
 
 fn count_in(head: [u8]) -> Size? {
   if head is [only] { return Size.of((Int(only) - small_count_mark) / 2) }
-  if not (1 < head.size <= 9) { return none }
+  if not (1 < head.size <= max_number_size) { return none }
   var values: [u8; 8] = [0; 8]
   values[..head.size - 1].copy_from(head[1..])
   Size.of(values.load_le64(0) / 2)
 }
 
 // Whether the entries are this Map's, in its order.
-pub spec fn lists<K: Key + Copy + Owned>(entries: [Entry<K>], keys: Map<K, Label>) -> Bool {
+pub spec fn lists<K: Key + Copy + Owned>(entries: [LabeledKey<K>], keys: Map<K, Label>) -> Bool {
   entries.size == keys.size and every i, entry in entries {
     entry.key == keys.key_at(i) and entry.label == keys.value_at(i)
   }

@@ -1,8 +1,11 @@
 // Snapshots were first written and read by std, so it's the reference for both directions.
 
 fn expect_like_std<K: Key + Copy + Owned + Bytes<Anywhere>>(keys: Map<K, Label>) {
-  written =
-    write(List.filled_by(keys.size, at => Entry { key: keys.key_at(at), label: keys.value_at(at) }))
+  written = write(List.filled_by(keys.size, at => LabeledKey {
+    key: keys.key_at(at),
+    label: keys.value_at(at),
+  }))
+
   expect written == bytes.encode(keys)
   expect read<K>(written)?.entry_list() == keys.entry_list()
 }

@@ -13,7 +13,7 @@ fn Groups.encode<K: Key + Copy + Owned + KeyKind + Bytes<Anywhere>>(self) -> Lis
   snapshot.encode(@handles.run, keys, handles)
 }
 
-fn Groups.labeled_keys(self, roots: Set<Node>) -> List<Entry<K>> {
+fn Groups.labeled_keys(self, roots: Set<Node>) -> List<LabeledKey<K>> {
   proved require @has_roots(roots)
   claim key_map.lists(result, as_map(result)) and @has_labeled_keys(as_map(result), roots)
 
@@ -25,7 +25,7 @@ fn Groups.labeled_keys(self, roots: Set<Node>) -> List<Entry<K>> {
     if @directory.nodes.get(key) is some(node) { members.has(node) and @directory.key(node) == key }
   }
 
-  entries = members.map(member => Entry {
+  entries = members.map(member => LabeledKey {
     key: @directory.key(member),
     label: label_of(@partition.forest.find(member), roots),
   })

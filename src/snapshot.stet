@@ -3,16 +3,19 @@
 import bytes { Anywhere, Bytes }
 import ./envelope
 import ./handles { Handle, Run }
-import ./key_map { Entry, Label }
+import ./key_map { LabeledKey, Label, max_label_size, max_number_size }
 import ./savable { KeyKind }
 
 // Callers have stored snapshots of this version. A change to the format needs another, and has to
 // go on reading this one.
 const format_version: u32 = 1
 
-// The most bytes that a handle's text and label take, and that the contents' other parts do.
-const max_handle_size = 47
-const max_framing_size = 64
+// A handle's text has up to 40 bytes, after two for its length, and its label follows.
+const max_handle_size = 2 + 40 + max_label_size
+
+// The contents have one byte for the record. Each of its four fields has two for its name, and
+// starts with a number, a length or a count.
+const max_framing_size = 1 + 4 * (2 + max_number_size)
 
 // The reader of a Map keeps its order, and refuses a key that appears twice.
 pub data Snapshot<K: Key + Copy + Owned> {
@@ -63,7 +66,7 @@ pub LoadError is Shown {
 // Returns the bytes of the Snapshot that has these parts. Building one would copy every key.
 pub fn encode<K: Key + Copy + Owned + KeyKind + Bytes<Anywhere>>(
   run: Run,
-  keys: [Entry<K>],
+  keys: [LabeledKey<K>],
   take handles: Map<Handle, Label>,
 ) -> List<u8> {
   claim every saved: Snapshot<K> {

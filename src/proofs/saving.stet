@@ -90,7 +90,7 @@ spec fn Groups.has_roots(self, roots: Set<Node>) -> Bool {
 
 // The Map that a snapshot of these entries holds. Only proofs call it, but a spec can't build a
 // Map.
-fn as_map<K: Key + Copy + Owned>(entries: [Entry<K>]) -> Map<K, Label> {
+fn as_map<K: Key + Copy + Owned>(entries: [LabeledKey<K>]) -> Map<K, Label> {
   require entries.size < 1 << 32
   claim terminates
   claim never panics
