@@ -12,7 +12,7 @@ import ./src/limits { new_node, next_rank, next_serial }
 import ./src/partition { Partition }
 import ./src/rosters { Birth }
 import ./src/savable
-import ./src/snapshot { Snapshot }
+import ./src/snapshot { Contents }
 
 part src/proofs/groups, src/proofs/saving, src/saving, src/terms
 
@@ -125,12 +125,7 @@ pub fn Groups.load<K: Key + Copy + Owned + KeyKind + Bytes<Anywhere>>(
     }
   }
 
-  contents = Snapshot<K>.decode(saved)
-  if run <= contents.run { fail :stale_run(contents.run) }
-  spec decoded = contents
-  loaded = restored(contents, run)
-  proof loading_undoes_saving(loaded, decoded)
-  loaded
+  Groups<K>.from_contents(Contents.decode(saved), run)
 }
 
 // Returns a snapshot of the keys, their ages, their groups and the handles that work. With text or
@@ -145,7 +140,7 @@ pub fn Groups.save<K: Key + Copy + Owned + KeyKind + Bytes<Anywhere>>(self) -> L
 
   if @handles.run == Int.max_value() { fail :largest_run }
   if not @directory.nodes.all((key, _) => savable.reads_back(key)) { fail :lossy_key }
-  @encode()
+  @to_contents().encode()
 }
 
 pub fn Groups.key_count(self) -> Size {

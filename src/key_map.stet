@@ -10,7 +10,8 @@ pub type Label = u32
 // A key that's borrowed from its collection, and the label of its group.
 pub data LabeledKey<K: Owned> { key: read K, label: Label }
 
-// std writes a number, a length or a count as one byte, and then up to all of the number's own.
+// std writes a number, a length or a count as one byte, followed by up to 4 more for a u32, or 8
+// for an Int.
 pub const max_label_size = 1 + 4
 pub const max_number_size = 1 + 8
 
@@ -23,19 +24,13 @@ const small_count_mark = 0x60
 const large_count_mark = 0x77
 
 pub fn write<K: Key + Copy + Owned + Bytes<Anywhere>>(entries: [LabeledKey<K>]) -> List<u8> {
-  claim every keys: Map<K, Label> {
-    if lists(entries, keys) { spells(result, keys) }
-  }
+  claim spells(result, entries)
 
   var out = header(entries.size)
   out.reserve(room_for(entries))
   for at, entry in entries {
-    invariant every keys: Map<K, Label> {
-      if lists(entries, keys) {
-        out + entries_from(keys, at) == header(keys.size) + entries_from(keys, 0)
-          and every i in 0..at { bytes.fits(keys.key_at(i)) }
-      }
-    }
+    invariant out + entries_from(entries, at) == header(entries.size) + entries_from(entries, 0)
+    invariant every i in 0..at { bytes.fits(entries[i].key) }
 
     bytes.encode_to<K>(entry.key, edit out)
     bytes.encode_to(entry.label, edit out)
@@ -61,9 +56,9 @@ fn room_for<K: Key + Copy + Owned + Bytes<Anywhere>>(entries: [LabeledKey<K>]) -
 pub fn read<K: Key + Copy + Owned + Bytes<Anywhere>>(written: [u8]) -> Map<K, Label>? {
   claim terminates
   claim never panics
-  claim every saved: Map<K, Label> {
-    if spells(written, saved) {
-      result is some(keys) and identical(keys.entry_list(), saved.entry_list())
+  claim every saved: List<LabeledKey<K>> {
+    if spells(written, saved) and has_no_repeats(saved) {
+      result is some(keys) and lists(saved, keys)
     }
   }
 
@@ -77,9 +72,9 @@ pub fn read<K: Key + Copy + Owned + Bytes<Anywhere>>(written: [u8]) -> Map<K, La
   var keys = Map<K, Label>()
   if count <= written.size / min_entry_size { keys.reserve(count) }  // Any larger one is forged.
   for i in 0..count {
-    invariant every saved: Map<K, Label> {
-      if spells(written, saved) {
-        identical(keys.entry_list(), saved.entry_list()[..i])
+    invariant every saved: List<LabeledKey<K>> {
+      if spells(written, saved) and has_no_repeats(saved) {
+        lists(saved[..i], keys)
           and 0 <= at <= written.size
           and written[at..] == entries_from(saved, i)
       }
@@ -93,12 +88,12 @@ pub fn read<K: Key + Copy + Owned + Bytes<Anywhere>>(written: [u8]) -> Map<K, La
 }
 
 fn read_entry<K: Key + Copy + Owned + Bytes<Anywhere>>(written: [u8], edit at: Int) -> (K, Label)? {
-  claim every saved: Map<K, Label> {
+  claim every saved: List<LabeledKey<K>> {
     every i in 0..saved.size {
       if 0 <= old at <= written.size
           and written[old at..] == entries_from(saved, i)
-          and bytes.fits(saved.key_at(i)) {
-        result == (saved.key_at(i), saved.value_at(i))
+          and bytes.fits(saved[i].key) {
+        result == (saved[i].key, saved[i].label)
           and 0 <= at <= written.size
           and written[at..] == entries_from(saved, i + 1)
       }
@@ -136,20 +131,27 @@ pub spec fn lists<K: Key + Copy + Owned>(entries: [LabeledKey<K>], keys: Map<K, 
   }
 }
 
-// Whether these are the Map's bytes.
+pub spec fn has_no_repeats<K: Key + Copy + Owned>(entries: [LabeledKey<K>]) -> Bool {
+  every j in 0..entries.size {
+    every i in 0..j { entries[i].key != entries[j].key }
+  }
+}
+
+// Whether these are the bytes of a Map with these entries.
 pub spec fn spells<K: Key + Copy + Owned + Bytes<Anywhere>>(
   written: [u8],
-  keys: Map<K, Label>,
+  entries: [LabeledKey<K>],
 ) -> Bool {
-  written == header(keys.size) + entries_from(keys, 0) and every key, _ in keys { bytes.fits(key) }
+  written == header(entries.size) + entries_from(entries, 0)
+    and every entry in entries { bytes.fits(entry.key) }
 }
 
 spec fn entries_from<K: Key + Copy + Owned + Bytes<Anywhere>>(
-  keys: Map<K, Label>,
+  entries: [LabeledKey<K>],
   at: Int,
 ) -> List<u8> {
-  decreases keys.size - at
+  decreases entries.size - at
 
-  if at < 0 or at >= keys.size { return [] }
-  bytes.written(keys.key_at(at)) + bytes.written(keys.value_at(at)) + entries_from(keys, at + 1)
+  if at < 0 or at >= entries.size { return [] }
+  bytes.written(entries[at].key) + bytes.written(entries[at].label) + entries_from(entries, at + 1)
 }

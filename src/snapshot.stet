@@ -1,10 +1,9 @@
 // The saved form of a collection, and its bytes. It has no nodes, birth numbers or counters, so it
 // keeps no trace of a removed key, and there's little in it to forge.
-import bytes { Anywhere, Bytes }
+import bytes { Bytes }
 import ./envelope
 import ./handles { Handle, Run }
-import ./key_map { LabeledKey, Label, max_label_size, max_number_size }
-import ./savable { KeyKind }
+import ./key_map { Label, max_label_size, max_number_size }
 
 // Callers have stored snapshots of this version. A change to the format needs another, and has to
 // go on reading this one.
@@ -17,18 +16,17 @@ const max_handle_size = 2 + 40 + max_label_size
 // starts with a number, a length or a count.
 const max_framing_size = 1 + 4 * (2 + max_number_size)
 
-// The reader of a Map keeps its order, and refuses a key that appears twice.
-pub data Snapshot<K: Key + Copy + Owned> {
+// What a snapshot holds inside its envelope. Its fields' names are part of the format. Callers'
+// saved/ folders record it by name, so renaming it would make each of them run `stet accept`.
+pub data Contents is Bytes {
+  // The name that the keys' KeyKind gives.
   kind: Text,
   run: Run,
-  // Oldest first.
-  keys: Map<K, Label>,
+  // The bytes of a `Map<K, Label>`, oldest key first. key_map.stet writes and reads them.
+  keys: List<u8>,
   // A group's current handle comes before its old ones.
   handles: Map<Handle, Label>,
 }
-
-// What goes in the envelope. Its fields' names are part of the format. Its keys are a Map's bytes.
-data Contents is Bytes { kind: Text, run: Run, keys: List<u8>, handles: Map<Handle, Label> }
 
 pub type SaveError =
   // The run number is the largest Int, so there's no greater one to load the snapshot with.
@@ -63,23 +61,10 @@ pub LoadError is Shown {
   }
 }
 
-// Returns the bytes of the Snapshot that has these parts. Building one would copy every key.
-pub fn encode<K: Key + Copy + Owned + KeyKind + Bytes<Anywhere>>(
-  run: Run,
-  keys: [LabeledKey<K>],
-  take handles: Map<Handle, Label>,
-) -> List<u8> {
-  claim every saved: Snapshot<K> {
-    if saved.kind == K.kind
-        and saved.run == run
-        and key_map.lists(keys, saved.keys)
-        and identical(saved.handles, old handles) {
-      saved.is_spelled_by(result)
-    }
-  }
+pub fn Contents.encode(take self) -> List<u8> {
+  claim (old self).is_spelled_by(result)
 
-  contents = Contents { kind: K.kind, run, keys: key_map.write(keys), handles }
-  envelope.seal(format_version, contents.into_bytes())
+  envelope.seal(format_version, @into_bytes())
 }
 
 // This frees the keys' bytes, so that the envelope isn't a third copy of them.
@@ -92,58 +77,40 @@ fn Contents.into_bytes(take self) -> List<u8> {
   out
 }
 
-pub fn Snapshot.decode<K: Key + Copy + Owned + KeyKind + Bytes<Anywhere>>(
-  sealed: [u8],
-) -> Snapshot<K> fails LoadError {
-  claim if succeeds { result.is_sound() and result.kind == K.kind }
+pub fn Contents.decode(sealed: [u8]) -> Contents fails LoadError {
   claim envelope.is_intact(sealed) or fails :unreadable
-  claim every saved: Snapshot<K> {
-    if saved.is_spelled_by(sealed) and saved.is_sound() and saved.kind == K.kind {
-      succeeds and result.is_like(saved)
-    }
+  claim every saved: Contents {
+    if saved.is_spelled_by(sealed) { succeeds and result.is_like(saved) }
   }
 
   opened = envelope.open(sealed) else fail :unreadable
   if opened.version != format_version { fail :unknown_version(opened.version) }
-  contents = bytes.try_decode<Contents>(opened.contents) else fail :unreadable
-  if contents.kind != K.kind { fail :unreadable }
-  keys = key_map.read<K>(contents.keys) else fail :unreadable
-  snapshot = Snapshot { kind: contents.kind, run: contents.run, keys, handles: contents.handles }
-  if not snapshot.has_sound_handles() { fail :unreadable }
-  snapshot
+  bytes.try_decode<Contents>(opened.contents) else fail :unreadable
 }
 
 // A handle from a later run could be issued again, and one without a group could come to lead to
 // any.
-fn Snapshot.has_sound_handles(self) -> Bool {
-  claim result == @is_sound()
+pub fn Contents.has_sound_handles<K: Key + Copy + Owned>(self, keys: Map<K, Label>) -> Bool {
+  claim result == @is_sound(keys.values())
 
-  labels = Set.of(@keys.values())
+  labels = Set.of(keys.values())
   @handles.all((handle, label) => handle.run <= @run and labels.has(label))
 }
 
-// Unlike `==`, this goes by the order of the entries too.
-pub spec fn Snapshot.is_like(self, other: Snapshot<K>) -> Bool {
-  @run == other.run
-    and identical(@keys.entry_list(), other.keys.entry_list())
+pub spec fn Contents.is_sound(self, key_labels: [Label]) -> Bool {
+  every handle, label in @handles { handle.run <= @run and key_labels.has(label) }
+}
+
+// Unlike `==`, this goes by the order of the handles too.
+pub spec fn Contents.is_like(self, other: Contents) -> Bool {
+  @kind == other.kind
+    and @run == other.run
+    and @keys == other.keys
     and identical(@handles.entry_list(), other.handles.entry_list())
 }
 
-pub spec fn Snapshot.is_sound(self) -> Bool {
-  every handle, label in @handles { handle.run <= @run and @keys.values().has(label) }
-}
-
-pub spec fn Snapshot.is_spelled_by<K: Key + Copy + Owned + Bytes<Anywhere>>(
-  self,
-  sealed: [u8],
-) -> Bool {
+pub spec fn Contents.is_spelled_by(self, sealed: [u8]) -> Bool {
   envelope.is_intact(sealed)
     and envelope.version_of(sealed) == format_version
-    and any contents: Contents {
-      bytes.spells(envelope.contents_of(sealed), contents)
-        and key_map.spells(contents.keys, @keys)
-        and contents.kind == @kind
-        and contents.run == @run
-        and identical(contents.handles, @handles)
-    }
+    and bytes.spells(envelope.contents_of(sealed), self)
 }

@@ -7,13 +7,7 @@ pub spec fn Groups.is_saved_in<K: Key + Copy + Owned + KeyKind + Bytes<Anywhere>
   self,
   sealed: [u8],
 ) -> Bool {
-  any saved: Snapshot<K> {
-    saved.is_spelled_by(sealed)
-      and saved.is_sound()
-      and saved.kind == K.kind
-      and saved.run == @run()
-      and @is_described_by(saved)
-  }
+  any contents: Contents { contents.is_spelled_by(sealed) and @is_held_in(contents) }
 }
 
 // It has this run number, a node for each key and no others, and no two keys of one age. None of
@@ -49,38 +43,52 @@ pub spec fn Groups.is_reload_of(self, before: Groups<K>) -> Bool {
     }
 }
 
-// The snapshot has this collection's keys, ages, groups and handles.
-spec fn Groups.is_described_by(self, saved: Snapshot<K>) -> Bool {
-  @key_count() == saved.keys.size
-    and (every key: K { @has(key) == saved.keys.has(key) })
-    and (every a: K {
-      every b: K {
-        @together(a, b) == (saved.keys.has(a) and saved.keys.get(a) == saved.keys.get(b))
-      }
+// The contents are this collection's, and pass the checks that loading makes.
+spec fn Groups.is_held_in<K: Key + Copy + Owned + KeyKind + Bytes<Anywhere>>(
+  self,
+  contents: Contents,
+) -> Bool {
+  contents.kind == K.kind and contents.run == @run() and any keys: List<LabeledKey<K>> {
+    key_map.spells(contents.keys, keys)
+      and contents.is_sound(keys.map(entry => entry.label))
+      and @is_described_by(keys, contents.handles)
+  }
+}
+
+// These are the collection's keys, by age, and its handles. They share a label just when they share
+// a group, and a group's first handle is its current one.
+spec fn Groups.is_described_by(self, keys: [LabeledKey<K>], handles: Map<Handle, Label>) -> Bool {
+  @lists_keys_by_age(keys)
+    and (every a in keys {
+      every b in keys { @together(a.key, b.key) == (a.label == b.label) }
     })
-    and (every a: K {
-      every b: K {
-        if saved.keys.position(a) is some(i) and saved.keys.position(b) is some(j) and i < j {
-          @born(a) <= @born(b)
-        }
-      }
-    })
-    and (every handle: Handle { @leads_nowhere(handle) == not saved.handles.has(handle) })
+    and (every handle: Handle { @leads_nowhere(handle) == not handles.has(handle) })
     and (every handle: Handle {
-      every key: K {
-        @leads_to(handle, key)
-          == (saved.handles.has(handle) and saved.handles.get(handle) == saved.keys.get(key))
+      every entry in keys {
+        @leads_to(handle, entry.key) == (handles.get(handle) == entry.label)
       }
     })
     and every handle: Handle {
       every key: K {
         if @leads_to(handle, key) {
           @handle(key) is some(current)
-            and saved.handles.position(current) is some(i)
-            and saved.handles.position(handle) is some(j)
+            and handles.position(current) is some(i)
+            and handles.position(handle) is some(j)
             and i <= j
         }
       }
+    }
+}
+
+// Each key is listed once, and none after a younger one.
+spec fn Groups.lists_keys_by_age(self, keys: [LabeledKey<K>]) -> Bool {
+  keys.size == @key_count()
+    and key_map.has_no_repeats(keys)
+    and (every key: K {
+      @has(key) == any entry in keys { entry.key == key }
+    })
+    and every j in 0..keys.size {
+      every i in 0..j { @born(keys[i].key) <= @born(keys[j].key) }
     }
 }
 
@@ -88,27 +96,10 @@ spec fn Groups.has_roots(self, roots: Set<Node>) -> Bool {
   every root: Node { roots.has(root) == @partition.has_group(root) }
 }
 
-// The Map that a snapshot of these entries holds. Only proofs call it, but a spec can't build a
-// Map.
-fn as_map<K: Key + Copy + Owned>(entries: [LabeledKey<K>]) -> Map<K, Label> {
-  require entries.size < 1 << 32
-  claim terminates
-  claim never panics
-  claim if entries.all_distinct(entry => copy entry.key) { key_map.lists(entries, result) }
-
-  var keys = Map<K, Label>()
-  for entry in entries { keys[copy entry.key] = entry.label }
-
-  keys
-}
-
-spec fn Groups.has_labeled_keys(self, keys: Map<K, Label>, roots: Set<Node>) -> Bool {
-  keys.size == @key_count()
-    and (every key: K { keys.has(key) == @has(key) })
-    and (every key, label in keys { label < roots.size and @root(key) == roots.key_at(label) })
-    and every j in 0..keys.size {
-      every i in 0..j { @born(keys.key_at(i)) <= @born(keys.key_at(j)) }
-    }
+spec fn Groups.has_labeled_keys(self, keys: [LabeledKey<K>], roots: Set<Node>) -> Bool {
+  @lists_keys_by_age(keys) and every entry in keys {
+    entry.label < roots.size and @root(entry.key) == roots.key_at(entry.label)
+  }
 }
 
 spec fn Groups.has_labeled_handles(self, labels: Map<Handle, Label>, roots: Set<Node>) -> Bool {
@@ -125,58 +116,49 @@ spec fn Groups.has_labeled_handles(self, labels: Map<Handle, Label>, roots: Set<
 
 proof fn labeling_describes<K: Key + Copy + Owned>(
   groups: Groups<K>,
-  saved: Snapshot<K>,
+  contents: Contents,
+  keys: [LabeledKey<K>],
   roots: Set<Node>,
 ) {
-  require groups.has_roots(roots), saved.run == groups.run()
-  require groups.has_labeled_keys(saved.keys, roots),
-    groups.has_labeled_handles(saved.handles, roots)
+  require groups.has_roots(roots), contents.run == groups.run()
+  require groups.has_labeled_keys(keys, roots), groups.has_labeled_handles(contents.handles, roots)
 
-  claim groups.is_described_by(saved) and saved.is_sound()
+  claim groups.is_described_by(keys, contents.handles)
+  claim contents.is_sound(keys.map(entry => entry.label))
 
-  prove every _, label in saved.handles { saved.keys.values().has(label) } by {
+  prove every _, label in contents.handles {
+    any entry in keys { entry.label == label }
+  } by {
     spec member = groups.partition.rosters.oldest(roots.key_at(label))
     prove groups.root(groups.directory.key(member)) == roots.key_at(label)
-    prove saved.keys.get(groups.directory.key(member)) == label
   }
 }
 
-proof fn loading_undoes_saving<K: Key + Copy + Owned>(loaded: Groups<K>, decoded: Snapshot<K>) {
-  require loaded.is_described_by(decoded), loaded.is_freshly_loaded(loaded.run())
+proof fn loading_undoes_saving<K: Key + Copy + Owned>(
+  loaded: Groups<K>,
+  handles: Map<Handle, Label>,
+) {
+  require loaded.is_freshly_loaded(loaded.run())
 
   claim every source: Groups<K> {
-    every saved: Snapshot<K> {
-      if source.is_described_by(saved) and decoded.is_like(saved) { loaded.is_reload_of(source) }
-    }
-  }
-
-  prove every source: Groups<K> {
-    every saved: Snapshot<K> {
-      if source.is_described_by(saved) and decoded.is_like(saved) { loaded.is_reload_of(source) }
+    every keys: List<LabeledKey<K>> {
+      if source.is_described_by(keys, handles) and loaded.is_described_by(keys, handles) {
+        loaded.is_reload_of(source)
+      }
     }
   } by {
-    like_snapshot_describes(source, decoded, saved)
-    description_settles_answers(source, loaded, decoded)
+    description_settles_answers(source, loaded, keys, handles)
   }
-}
-
-proof fn like_snapshot_describes<K: Key + Copy + Owned>(
-  groups: Groups<K>,
-  a: Snapshot<K>,
-  b: Snapshot<K>,
-) {
-  require groups.is_described_by(b), a.is_like(b)
-
-  claim groups.is_described_by(a)
 }
 
 proof fn description_settles_answers<K: Key + Copy + Owned>(
   source: Groups<K>,
   loaded: Groups<K>,
-  saved: Snapshot<K>,
+  keys: [LabeledKey<K>],
+  handles: Map<Handle, Label>,
 ) {
-  require source.is_described_by(saved),
-    loaded.is_described_by(saved),
+  require source.is_described_by(keys, handles),
+    loaded.is_described_by(keys, handles),
     loaded.is_freshly_loaded(loaded.run())
 
   claim loaded.is_reload_of(source)
