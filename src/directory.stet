@@ -1,5 +1,6 @@
 // Which node each key occupies, and which key occupies each node. A key is only stored once.
 import ./forest { Node }
+import ./key_map { Label }
 
 // For each occupied node, `positions` says where its key is in `nodes`.
 pub type Directory<K: Key + Copy + Owned> { pub readonly nodes: Map<K, Node>, positions: List<u32> }
@@ -16,8 +17,9 @@ pub spec fn Directory.capacity(self) -> Int { @positions.size }
 
 pub fn Directory.new() -> Directory<K> { Directory { nodes: Map(), positions: [] } }
 
-// Gives each of a Map's keys the node whose number is its position there.
-pub fn Directory.of(take keys: Map<K, u32>) -> Directory<K> {
+// Gives each of a Map's keys the node whose number is its position there. The Map is reused, so its
+// labels are overwritten.
+pub fn Directory.of(take keys: Map<K, Label>) -> Directory<K> {
   claim result.nodes.size == (old keys).size and result.capacity() == result.nodes.size
   claim every key: K { result.nodes.get(key) == (old keys).position(key) }
   claim every node: Node { result.is_occupied(node) == (node < result.nodes.size) }

@@ -1,6 +1,7 @@
 // Groups of nodes. The forest says which group a member is in, and the rosters say which members a
 // group has. This module keeps the two in step, and decides when to rebuild.
 import ./forest { Forest, Node, merged }
+import ./key_map { Label }
 import ./rosters { Birth, Rosters }
 
 pub type Partition { pub readonly forest: Forest, pub readonly rosters: Rosters }
@@ -32,10 +33,10 @@ pub fn Partition.new() -> Partition {
 
 // Given a label for each member, oldest first, returns the groups of those that share one. A
 // member's node and its birth are its position in `labels`. The Map has each label's root.
-pub fn Partition.of(labels: [u32]) -> (Partition, Map<u32, Node>) {
+pub fn Partition.of(labels: [Label]) -> (Partition, Map<Label, Node>) {
   claim result.0.is_grouping_of(labels, result.1) and not result.0.forest.has_free_nodes()
 
-  var partition = Partition.new(), roots = Map<u32, Node>()
+  var partition = Partition.new(), roots = Map<Label, Node>()
   for at, label in labels {
     invariant partition.is_grouping_of(labels[..at], roots)
       and not partition.forest.has_free_nodes()
@@ -189,12 +190,12 @@ pub spec fn Partition.is_renumbering_of(
 }
 
 // Each label's members are one group, which has its root in `roots`, and there are no other nodes.
-pub spec fn Partition.is_grouping_of(self, labels: [u32], roots: Map<u32, Node>) -> Bool {
+pub spec fn Partition.is_grouping_of(self, labels: [Label], roots: Map<Label, Node>) -> Bool {
   @population() == labels.size
     and @forest.capacity() == labels.size
     and (every node in 0..labels.size { @born(node) == node })
     and (every node, label in labels { roots.has(label) and @home(node) == roots.get(label) })
-    and (every label: u32 {
+    and (every label: Label {
       if roots.get(label) is some(root) {
         root < labels.size and @has_group(root) and labels[root] == label
       }

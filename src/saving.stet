@@ -69,7 +69,7 @@ fn Groups.labeled_handles(self, roots: Set<Node>) -> Map<Handle, Label> {
 }
 
 fn label_of(root: Node?, roots: Set<Node>) -> Label {
-  if root is some(node) and roots.position(node) is some(position) { return u32(position) }
+  if root is some(node) and roots.position(node) is some(position) { return Label(position) }
   panic("every group is listed")
 }
 
