@@ -2,11 +2,15 @@
 import groups { Groups }
 import random
 
+fn report(name: Str, taken: Duration, calls: Int) {
+  nanoseconds = taken.micros() * 1000 / calls
+  Console.print("{name.pad_end(36)}{nanoseconds.with_commas().pad_start(14)} ns")
+}
+
 fn timed<E>(name: Str, calls: Int, call: fn(Int) fails E) fails E {
   start = Clock.monotonic()
   for at in 0..calls { call(at) }
-  nanoseconds = (Clock.monotonic() - start).micros() * 1000 / calls
-  Console.print("{name.pad_end(36)}{nanoseconds.with_commas().pad_start(14)} ns")
+  report(name, Clock.monotonic() - start, calls)
 }
 
 fn time_restart(numbers: Groups<Int>) {
@@ -65,6 +69,25 @@ fn time_one_large_group(count: Int) {
   Console.print("{listed} keys were listed, and {numbers.stored_nodes()} nodes are left")
 }
 
+// The removals that rebuild a group or compact the storage take linear time, as does the one that
+// ends a group with many handles.
+fn time_slowest_removal(name: Str, count: Int, has_handles: Bool) {
+  var numbers = Groups<Int>.new(), slowest = 0us
+  for key in 0..count {
+    numbers.add(key)
+    if has_handles { _ = numbers.handle_of(key) }
+    numbers.merge(0, key)
+  }
+
+  for key in 0..count {
+    start = Clock.monotonic()
+    numbers.remove(key)
+    slowest = max(slowest, Clock.monotonic() - start)
+  }
+
+  report(name, slowest, calls: 1)
+}
+
 // Each Text key, and each group's set of handles, has to be freed by itself.
 fn time_emptying(count: Int) {
   var people = Groups<Text>.new()
@@ -93,6 +116,8 @@ fn main() -> u8 {
 
   time_random_calls(count)
   time_one_large_group(count)
+  time_slowest_removal("the slowest remove", count, has_handles: false)
+  time_slowest_removal("the slowest remove, with handles", count, has_handles: true)
   time_emptying(count)
   0
 }
