@@ -1,7 +1,8 @@
 # groups
-Disjoint sets whose members can be removed, moved or split off after they've been merged. It's a Stet package for long-running programs that merge clusters of keys, and later correct them one key at a time.
+This Stet package keeps keys in disjoint groups, and lets you remove, move or split off a key after its group has been merged. Ordinary union-find can't do that. It's for long-running programs that merge clusters, such as the accounts of one customer, and later correct them one key at a time.
 
-Add it to your project with `stet add PATH/TO/THIS/FOLDER local/groups`.
+## Grouping keys
+Add the package to your project with `stet add PATH/TO/THIS/FOLDER local/groups`, and put this in src/main.stet:
 
 ```stet
 import local/groups { Groups }
@@ -22,7 +23,9 @@ fn main() {
   }
 }
 ```
-That prints `cy and di, of whom cy is older`. demo/main.stet is a longer example. A key can be any owned value that a Map accepts and that can be copied.
+That prints `cy and di, of whom cy is older`. demo/main.stet is a longer example.
+
+A key can be any owned value that a Map accepts and that can be copied. A group's oldest member is the one that was added first, and a key keeps its age until it's removed.
 
 | Call | What it does |
 |-|-|
@@ -41,20 +44,23 @@ That prints `cy and di, of whom cy is older`. demo/main.stet is a longer example
 | `current_handle(handle)` | Returns the current handle of the group that a handle leads to, or none. |
 | `forget_handle(handle)`, `forget_old_handles()` | Free the records of old handles. |
 | `stored_nodes()`, a group's `vacant_nodes()` | Report on storage, for monitoring. |
-| `"{handle}"`, `Handle.read(text)` | Write a handle as text, and read it back, or return none. |
-| `save()`, `Groups<K>.load(bytes, run)` | Turn a collection into a snapshot, and back. |
 
-`add`, `merge`, `remove`, `move` and `split_off` return whether they changed anything. `merge`, `move`, `split_off` and `handle_of` fail with `UnknownKey` if a key isn't there. The oldest member is the one that was added first. A key keeps its age until it's removed.
+`add`, `merge`, `remove`, `move` and `split_off` return whether they changed anything. `merge`, `move`, `split_off` and `handle_of` fail with `UnknownKey` if a key isn't there.
 
-## Handles
-A group's handle stays the same while members come and go. When the group is absorbed, its handle becomes an *old* one, and leads to the group that absorbed it. When a group loses its last member, all of its handles lead nowhere, for good. `clear()` does that to every group, and the handles that you take afterwards are new ones. So use it to start over: a new collection with the same run number would give out the earlier handles again.
+### Handles
+A handle is a name for a group, which stays the same while members come and go. A group only gets one if you ask. When the group is absorbed, its handle becomes an *old* one, and leads to the group that absorbed it. When a group loses its last member, or you call `clear()`, its handles lead nowhere, for good.
 
-Collections tell their handles apart by their run numbers, so give each collection its own. A copy in memory shares its original's, and so do two collections that were both left with 0. Between those, a handle may lead to an unrelated group, and nothing tells you so. So only use a handle with a copy that was made after you got it. In particular, if you undo changes by going back to an earlier copy, throw away the handles that you've taken since.
+**Give each collection its own run number.** A handle is a run number and a serial number, so collections that share a run number give out the same handles. One's handle may then lead to an unrelated group in the other, and nothing tells you so.
+- Two collections that were both left with 0 share a number.
+- A copy shares its original's, so only use a handle with a copy that was made after you got it. If you go back to an earlier copy, throw away the handles that you've taken since.
+- To start over, call `clear()`. A new collection with the same number would give out the earlier handles again.
 
-A group only gets a handle if you ask for one. Each old handle keeps a small record until its group ends or you forget it, and never expires by itself. `old_handle_count()` says how many there are. So if you keep taking handles of groups that are then absorbed, now and then replace the ones that you've stored by their `current_handle`, and call `forget_old_handles()`.
+**Old handles never expire by themselves,** and each takes memory. If you keep taking handles of groups that are then absorbed, now and then replace the ones that you've stored by their `current_handle`, and call `forget_old_handles()`.
 
 ## Saving and restarting
-`save()` returns bytes for you to store. The package itself uses no files, clock or randomness. Each time that this program starts, it carries on from its last save.
+`save()` returns a snapshot as bytes, and `Groups<K>.load(bytes, run)` turns it back into a collection. `"{handle}"` is a handle's text, and `Handle.read(text)` reads that back, or returns none. Later versions will read today's snapshots and texts.
+
+Storing them is up to you, as the package uses no files, clock or randomness. Each time that this program starts, it carries on from its last save.
 
 ```stet
 import error
@@ -99,36 +105,27 @@ fn main() {
   io.save("people.snapshot", people.save())
 }
 ```
-It won't build until you allow it its two files. In your package.stet, add this line to the block that begins `limits src/main.stet`:
+It won't build until you add this line to your package.stet, in the block that begins `limits src/main.stet`:
 
 ```
   may edit people.run, people.snapshot
 ```
-A loaded collection has the keys, groups, ages and handles of the saved one, and no vacant nodes. Whatever happened after the save is lost. So a handle that has died since then works again, and one that was given out since then leads nowhere.
+A loaded collection has the keys, groups, ages and handles of the saved one. Whatever happened after the save is lost, so a handle that has died since then works again, and one that was given out since then leads nowhere.
 
-**Never repeat a run number.** A handle is a run number and a serial number. If two runs share a number, they give out the same handles, and one that your database kept from the first silently leads to an unrelated group in the second. Loading refuses a number that isn't greater than the saved collection's, but it can't know of a run that crashed before it saved. So the saved number plus one isn't safe. Nor is the start time, since a clock can go back. A counter that you store before you use it is, as people.run is above. Keep that file, even if you go back to an older snapshot. If it's missing, the program counts on from the clock or the snapshot, whichever is greater, and can't know of a run that crashed with a greater number still.
+**Never repeat a run number,** or a handle that you stored may lead to an unrelated group. Loading can't know of a run that crashed before it saved, so the saved number plus one isn't safe. Nor is the time, since a clock can go back. Store a counter before you use it, as the program does in people.run, and keep that file even if you go back to an older snapshot. Without it, the program counts on from the clock or the snapshot, and may repeat a crashed run's number.
 
-With text or whole-number keys, saving needs at most about twice the snapshot's size on top of the collection, counting the snapshot itself, plus 200 bytes for each key and handle. Half a million text keys of 1,000 bytes take 555 MB, and saving them raises that to 1,540 MB, for a snapshot of 480 MB.
+`save` fails with a `SaveError`, and then changes nothing. `load` fails with a `LoadError`.
 
-`save` fails with a `SaveError`, and then changes nothing:
+| Call | Case | Why |
+|-|-|-|
+| `save` | `:largest_run` | The run number is the largest Int, so there's no greater one to load with. Every other call still works. |
+| `save` | `:lossy_key` | A key of your own wouldn't read back as itself. If both cases apply, you get `:largest_run`. |
+| `load` | `:unreadable` | The bytes are damaged, aren't a snapshot, or hold another kind of key. |
+| `load` | `:unknown_version(version)` | They're undamaged, but in a format that this version doesn't know. |
+| `load` | `:stale_run(saved_run)` | Your run number isn't greater than the saved collection's. |
 
-| Case | Why |
-|-|-|
-| `:largest_run` | The run number is the largest Int, so there's no greater one to load the snapshot with. Every other call still works. |
-| `:lossy_key` | A key that's in the collection wouldn't read back as itself. Text and whole numbers always do. If both cases apply, you get `:largest_run`. |
-
-`load` fails with a `LoadError`:
-
-| Case | Why |
-|-|-|
-| `:unreadable` | The bytes are cut short, added to or changed, aren't a snapshot, or hold another kind of key. |
-| `:unknown_version(version)` | They're undamaged, but in a format that this version doesn't know. |
-| `:stale_run(saved_run)` | Your run number isn't greater than the saved collection's. |
-
-The checksum catches accidents, and isn't a signature. Someone who can rewrite a snapshot can make it hold any valid collection. Later versions will read today's snapshots and handle texts.
-
-### Your own kinds of key
-Text and every type of whole number can be saved as they are. Any other key works with every call but `save` and `load`, until you give it two lines:
+### Saving your own kind of key
+Text and whole numbers can be saved as they are. Any other key needs two more lines before you can call `save` or `load`:
 
 ```stet
 import bytes { Bytes }
@@ -138,9 +135,12 @@ data Account { shop: Int, name: Text }
 Account is Bytes { is_saved = true }
 Account is KeyKind { kind = "shop account" }
 ```
-The kind's name goes in each snapshot, and has to match when it's loaded, so choose your own and keep it. A key's type can't `skip` a field, or contain itself. `save` reads each such key back, and fails while any comes back changed, as "Ann" would from a type that writes itself in lower case. For a tuple or someone else's type, declare a record or a `distinct` type. `stet doc BYTES SCHEMAS` says how such a type is written, and how it may change later.
+The kind's name has to match when a snapshot is loaded, so choose your own and keep it. For a tuple or someone else's type, declare a record or a `distinct` type. `stet doc BYTES SCHEMAS` says how a type is written.
 
-**Say `is_saved = true` from the start, and in every later version.** It puts the key's version in each snapshot, along with those of any records inside it, so loading applies each upgrade since the save exactly once. Say it too on any other type of yours that's saved with such keys in it. To give the account a second version, replace the lines above with these:
+**Say `is_saved = true` from the start, and in every later version.** It puts the versions of the key and the records inside it in each snapshot, so that each upgrade is applied exactly once. Say it too on any other type of yours that's saved with such keys in it.
+
+### Upgrading a key
+To give the account a second version, replace the lines above with these:
 
 ```stet
 import bytes { Bytes }
@@ -163,57 +163,57 @@ AccountV1 is Bytes
 An upgrade mustn't overflow, or make two keys equal, since a snapshot that held both would be unreadable. Stet checks both once you've run `stet accept` (`stet doc HOW.migrate`).
 
 **A snapshot that was saved without `is_saved = true` doesn't say which version its keys have.**
-- If the key and the records inside it are still at their first version, just add the option. Nothing is lost.
-- If any was saved at a later version, the snapshot only loads rightly while the declaration stays as it is. With the option added, its keys count as version 1, and are upgraded again. With a new version and no option, they miss the upgrade. Stet refuses either build if you have a saved/ folder, and nothing warns you if you don't. To carry on, give the key a new type, such as `AccountKey`, at version 1 and with the option. It needs the same kind, and the fields that were saved, with new types for any versioned records among them. Then run the `stet accept … Account=AccountKey` that Stet asks for.
+- If the key and the records inside it are still at their first version, just add the option.
+- Otherwise it only loads rightly while the declaration stays as it is. Adding the option upgrades the keys again, and adding a version without it skips the upgrade. Stet refuses either build if you have a saved/ folder, and nothing warns you if you don't. To carry on, give the key a new type, such as `AccountKey`, at version 1 and with the option. It needs the same kind, and the fields that were saved, with new types for any versioned records among them. Then run the `stet accept … Account=AccountKey` that Stet asks for.
 
-## How it works
-Each group is a union-find tree (src/forest.stet), with a pairing heap of its members by age (src/rosters.stet). A member that leaves a tree leaves a vacant node behind, if others hang from it. Changes shorten the paths that they walk, and free the vacant nodes that nothing hangs from any more. A call that would leave a group with more vacant nodes than members rebuilds that group, and one that would leave the storage mostly unused compacts all of it.
-
-Merging takes nearly constant time. Removing, moving and splitting off take logarithmic time, as does merging two groups that both have handles. Forgetting takes constant time for each old handle that's forgotten. Those are amortized, so a single call that rebuilds or compacts takes linear time. Reading changes nothing, and walks a path of logarithmic length, though `members()` also lists and sorts the group. With a million Int keys, a change takes 0.2 to 2 µs (bench/main.stet), and a key about 95 bytes. Compacting hashes every key that's left, so one huge key slows the removals in a small collection. Clearing only frees memory, in linear time at most. It takes about 15 ms for a million Text keys with handles, where removing each takes 0.6 s.
-
-A snapshot lists the keys by age and the handles that work, each with a label for its group (src/snapshot.stet, src/key_map.stet), inside an envelope with a version, a size and a checksum (src/envelope.stet). Listing the groups and saving visit every key, and sort. Loading takes linear time. A million Int keys save in 0.2 s and load in 0.3 s, or in 0.5 s and 0.8 s if each has a handle.
+## Costs and limits
+The times are for a million keys, which are Ints unless it says otherwise. bench/main.stet measures them.
+- **A change takes 0.2 to 2 µs on average.** Merging takes nearly constant time, or logarithmic time if both groups have handles. Removing, moving, splitting off and reading take logarithmic time, though `members()` and `groups()` also sort what they list. Forgetting a handle takes constant time.
+- **A single change can take linear time,** when it rebuilds a group or compacts the storage. The slowest removal from one large group took about 20 ms, or 120 ms if every key had been given a handle. Compacting hashes every key, so one huge key slows the removals in a small collection.
+- **Clearing** takes linear time at most. That's about 15 ms for Text keys with handles, where removing each takes 0.6 s.
+- **Saving sorts the keys, and loading takes linear time.** They take 0.2 s and 0.3 s, or 0.5 s and 0.8 s if each key has a handle.
+- **An Int key takes about 95 bytes.** With text or whole-number keys, saving takes up to twice the snapshot's size on top of the collection, counting the snapshot, plus 200 bytes for each key and handle. Half a million keys of 1,000 bytes take 555 MB, and 1,540 MB while they're saved in 480 MB.
+- **Loading** Int keys took at most 100 bytes for each of the snapshot's, plus 20,000. A key of your own with a large optional field can take far more.
+- **A saved key's type** can't `skip` a field, or contain itself. Saving fails while any key would come back changed, as "Ann" would from a type that writes itself in lower case.
+- **The checksum isn't a signature.** Someone who can rewrite a snapshot can make it hold any valid collection.
+- **A call panics if a count reaches its limit** (src/limits.stet). That's 2^32 for the nodes stored, which takes about two billion keys, 2^63 for the serial numbers of keys or handles, and 256 for a tree's rank, which bounds its height. A Map also holds at most 2^32 - 1 entries.
 
 ## What's proved
-These rules are proved for Int and Text keys. Other kinds of key run the same code, but are only tested. The proofs take Stet's standard library as given, and say nothing of time, bytes or running out of memory, which includes a Map's limit of 2^32 - 1 entries.
+These rules are proved for Int and Text keys, one call at a time. The proofs take Stet's standard library as given, and say nothing of time or of running out of memory, which includes a full Map.
 
 **Groups**
 - Removing, moving or splitting off a key never changes whether two other keys are together, or their ages or handles. The key itself ends up where you asked.
 - Every live key belongs to exactly one group, and any other key to none.
 - A merge joins the two groups that you named, and no others.
-- A group's members are exactly the keys in it, once each and oldest first. Its size is their number, and none of them is older than its oldest.
-- `groups()` lists each group once, by the age of its oldest member, and `group_count()` is their number.
-- `clear()` returns how many keys there were, and keeps the run number. It leaves no keys, groups, stored nodes or working handles.
+- A group's size, members and oldest member are right. `members()` and `groups()` list each once, oldest first, and `group_count()` is right.
+- `clear()` returns how many keys there were, keeps the run number, and leaves no keys, groups, nodes or working handles.
+- `merge`, `move`, `split_off` and `handle_of` fail exactly when a key is unknown, and then change no key, group or handle.
+- Every call ends, even `load` on forged bytes, and only panics at one of the three limits above.
 
-**Handles.** The first two rules are about one collection's calls, and don't cover going back to an earlier copy or snapshot.
+**Handles**
 - Old handles lead to the group that absorbed them, and `old_handle_count()` is their number.
-- A new handle is never one that was given out before. A handle whose group has ended, or that was forgotten, never leads anywhere again. Both hold after `clear()` too.
+- Unless you go back to an earlier copy or snapshot, a new handle is never one that was given out before, and a handle that has died never works again.
 - Collections with different run numbers never give out the same new handle. If another run's handle leads nowhere in a collection, it never will there.
-- A handle's text reads back as that handle, different handles have different texts, and no other text reads as one.
+- A handle's text reads back as that handle, and no other text does.
 
 **Snapshots**
-- Saving Int or Text keys fails exactly when the run number is the largest Int.
-- What was saved loads under any greater run number, of which there's at least one, and fails with `:stale_run` under any other.
-- The loaded collection has the same keys and groups, and an older key is still older. Each handle leads where it did, and each group has the same current handle, or still none.
+- Saving fails exactly when the run number is the largest Int. What was saved loads under any greater run number, and fails with `:stale_run` under any other.
+- The loaded collection has the same keys, groups and handles, and an older key is still older.
 - A snapshot is unreadable if it's cut short, has bytes added or has any one byte changed.
-- Any bytes that load, even forged ones, give a collection that keeps all these rules from then on. It starts with one node for each key, and with handles only from lower run numbers.
+- Any bytes that load, even forged ones, give a collection that keeps all these rules. It starts with one node for each key, and with handles only from lower run numbers.
 
-**Storage**
+**Storage.** Each group is a tree of nodes, and a key that leaves may leave a vacant one behind.
 - No call leaves a group with more vacant nodes than members, or a vacant node that nothing hangs from.
 - Tidying, rebuilding and compacting change no answer, apart from `stored_nodes()` and `vacant_nodes()`.
-- `merge` and `handle_of` tidy each key that you name, and `move` tidies `to`: the key then hangs straight from the root that its group had before the call.
-- No call leaves more than four nodes stored for each key, plus eight, and no table of keys or nodes has more entries than that. A handle only has a record while it leads somewhere. That the tables give back their spare room is only tested.
-
-**Failures**
-- `merge`, `move`, `split_off` and `handle_of` fail exactly when a key is unknown, and then change no key, group or handle.
-- Every call ends, even `load` on forged bytes. A call can only panic when one of three counts reaches its limit (src/limits.stet): 2^32 for the nodes stored, which takes about two billion keys; 2^63 for the serial number of a key or a handle; and 256 for a tree's rank, which is a bound on its height. That serial numbers and ranks stay far below their limits, in normal use or after loading a forgery, is only tested.
+- `merge` and `handle_of` leave each key that you name hanging straight from the root that its group had, and `move` does so for `to`.
+- No call leaves more than four nodes stored for each key, plus eight. A handle only has a record while it leads somewhere.
 
 ## What's only tested
-- **Bytes.** With Int keys, the heap holds at most 1,000 bytes for each live key and 1,200 for each working handle, plus 2,000, as thousands of keys and handles come and go (tests/memory.tests). That counts every table's spare room. A cleared collection holds no more than a new one. Saving stays within the limit above, plus 10 KB. Whether the runtime hands freed memory back to the system isn't checked.
-- **Snapshots.** That one holds nothing of a removed key, and is small once most keys have left; that another kind of key, or an unknown version, is refused as such; that other kinds of key can be saved; and that the first version's snapshots and handle texts are still read (tests/snapshot_bytes.tests, tests/handle_text.tests). Loading the densest snapshots of Int keys that were tried takes at most 100 bytes for each of theirs, plus 20,000, and forged counts and labels take no room. A key of your own with a large optional field can take far more.
-- **Lossy keys.** Saving fails for a key exactly when one of your own wouldn't read back (tests/lossy_keys.tests).
-- **Upgrades.** A key that's declared as above gets each upgrade exactly once, whether or not you keep it in other saved data (test/upgrades.sh, tests/upgraded_keys.tests).
-- **The restart program.** Whatever the clock says, and through crashes and power losses, it carries on from its last save and repeats no run number (restart/main.tests). test/restart.sh builds it as it's shown.
-- **Carrying on.** Each call is proved by itself. That a whole history of calls, saves and returns to earlier snapshots gives the right answers is tested against the plain model. That a cleared collection saves the same bytes as a new one, and that clearing leaves a copy alone, is in tests/clearing.tests.
-- **The rest of tidying.** A change shortens the whole way from a key to its root, and not just the key's own link. Removing or splitting off a key tidies the way that it leaves, as moving one does (tests/tidying.tests).
-- **Work.** With 16 times the keys, a call takes at most twice the steps on average, in the shapes that tests/work.tests tries. Those include every call on a few keys among many others, and listing, saving and loading, counted for each key. Clearing takes at most a tenth of the steps of removing each key. test/large.stet takes a million keys through the built package. The times, the megabytes and the 95 bytes above were only measured.
-- **The words of the claims.** They use `has`, `key_count` and the lookups of handles, so a slip there would change them too. tests/model.tests compares every call's answers with a plain model that shares no code with the package.
+- Whole histories of calls, saves and loads give the same answers as a plain model. That also checks `has`, `key_count` and the lookups of handles, which the proved rules are stated in.
+- Other kinds of key work, are refused if they wouldn't read back, and get each upgrade exactly once.
+- With Int keys, the heap holds at most 1,000 bytes for each key and 1,200 for each working handle, plus 2,000, counting spare room. A cleared collection holds no more than a new one. Loading stays within the figure above, and saving within 10 KB of its own. A forged count takes no room. Whether freed memory goes back to the system isn't checked.
+- With 16 times the keys, a call takes at most twice the steps on average, in the shapes that were tried. The times, the megabytes and the 95 bytes above were only measured.
+- A change tidies the whole way from a key to its root, even if the key is leaving.
+- Five million keys and handles can come and go, and a million keys can form the tallest tree, without reaching a limit. Nothing checks how far off the limits on serial numbers and ranks still are.
+- A snapshot holds nothing of a removed key, and another kind of key or an unknown version is refused. The first version's snapshots and handle texts are still read.
+- The examples here run as shown. The restart program carries on from its last save and repeats no run number, through wrong clocks, crashes and power losses.
