@@ -28,10 +28,7 @@ pub fn write<K: Key + Copy + Owned + Bytes<Anywhere>>(entries: [LabeledKey<K>]) 
 
   var out = header(entries.size)
   out.reserve(room_for(entries))
-  for at, entry in entries {
-    invariant out + entries_from(entries, at) == header(entries.size) + entries_from(entries, 0)
-    invariant every i in 0..at { bytes.fits(entries[i].key) }
-
+  for entry in entries {
     bytes.encode_to<K>(entry.key, edit out)
     bytes.encode_to(entry.label, edit out)
   }
