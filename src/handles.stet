@@ -207,6 +207,8 @@ pub fn Handles.merge(edit self, keeper: Node, absorbed: Node, root: Node) {
     (none, none) => return
   }
 
+  // Every other lineage is still found by its root, which is neither of these two.
+  prove every other, lineage in @lineages { other == serial or @by_root.get(lineage.root) == other }
   @lineages[serial].root = root
   @by_root[root] = serial
 }
