@@ -125,7 +125,7 @@ pub fn Groups.load<K: Key + Copy + Owned + KeyKind + Bytes<Anywhere>>(
     }
   }
 
-  Groups<K>.from_contents(Contents.decode(saved), run)
+  Groups<K>.from_contents(Contents.decode<K>(saved), run)
 }
 
 // Returns a snapshot of the keys, their ages, their groups and the handles that work. With text or

@@ -2,7 +2,6 @@
 // That would need a Map with a copy of every key, so this writes them one at a time. std's laws say
 // nothing of a Map's bytes that it didn't write, so this reads them too.
 import bytes { Anywhere, Bytes }
-import format
 
 // Stands for one group, within one snapshot.
 pub type Label = u32
@@ -58,9 +57,6 @@ pub fn read<K: Key + Copy + Owned + Bytes<Anywhere>>(written: [u8]) -> Map<K, La
       result is some(keys) and lists(saved, keys)
     }
   }
-
-  // This puts the Map in a caller's saved/, so Stet refuses an upgrade that makes two keys equal.
-  _ = format.to_read<Map<K, Label>, bytes.Format<Anywhere>>
 
   var at: Int = header_size(try written.first())
   count = try count_in(try written.slice(0, at))

@@ -1,4 +1,5 @@
 // Snapshots were first written and read by std, so it's the reference for both directions.
+import format
 
 fn expect_like_std<K: Key + Copy + Owned + Bytes<Anywhere>>(keys: Map<K, Label>) {
   written = write(List.filled_by(keys.size, at => LabeledKey {

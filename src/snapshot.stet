@@ -1,6 +1,7 @@
 // The saved form of a collection, and its bytes. It has no nodes, birth numbers or counters, so it
 // keeps no trace of a removed key, and there's little in it to forge.
-import bytes { Bytes }
+import bytes { Anywhere, Bytes }
+import format
 import ./envelope
 import ./handles { Handle, Run }
 import ./key_map { Label, max_label_size, max_number_size }
@@ -77,11 +78,17 @@ fn Contents.into_bytes(take self) -> List<u8> {
   out
 }
 
-pub fn Contents.decode(sealed: [u8]) -> Contents fails LoadError {
+pub fn Contents.decode<K: Key + Copy + Owned + Bytes<Anywhere>>(sealed: [u8]) -> Contents
+    fails LoadError {
   claim envelope.is_intact(sealed) or fails :unreadable
   claim every saved: Contents {
     if saved.is_spelled_by(sealed) { succeeds and result.is_like(saved) }
   }
+
+  // This puts the keys' Map in a caller's saved/, so Stet refuses an upgrade that makes two keys
+  // equal. It has to be here, since Stet only records Contents there if the function that reads it
+  // also reads K. Otherwise a caller whose saved/ already has Contents wouldn't build.
+  _ = format.to_read<Map<K, Label>, bytes.Format<Anywhere>>
 
   opened = envelope.open(sealed) else fail :unreadable
   if opened.version != format_version { fail :unknown_version(opened.version) }
